@@ -1,0 +1,32 @@
+const origin = Vector {}
+const right = point(1.0, 0.0)
+
+test "a line meets an edge that lies across it, whichever way the edge runs" {
+  (top, bottom) = (point(4.0, -1.0), point(8.0, 3.0))
+  expect Shape.edge(top, bottom).distance_along(origin, right) == 5.0
+  expect Shape.edge(bottom, top).distance_along(origin, right) == 5.0
+}
+
+test "a line misses an edge that's behind it, beside it or parallel to it" {
+  expect Shape.edge(point(-4.0, -1.0), point(-4.0, 1.0)).distance_along(origin, right) is none
+  expect Shape.edge(point(4.0, 1.0), point(4.0, 2.0)).distance_along(origin, right) is none
+  expect Shape.edge(point(1.0, 1.0), point(4.0, 1.0)).distance_along(origin, right) is none
+}
+
+test "a line meets the near side of a disc, and can't leave one that it starts in" {
+  expect Shape.disc(point(10.0, 3.0), 5.0).distance_along(origin, right) == 6.0
+  expect Shape.disc(point(10.0, 6.0), 5.0).distance_along(origin, right) is none
+  expect Shape.disc(point(-10.0, 0.0), 5.0).distance_along(origin, right) is none
+  expect Shape.disc(point(-1.0, 0.0), 5.0).distance_along(origin, right) == 0.0
+}
+
+test "a line that's aimed right at a room's corner doesn't slip out" (x: u8, y: u8) {
+  corners = [point(-7.3, -9.1), point(301.7, -2.9), point(288.1, 299.3), point(-11.9, 270.7)]
+  start = point(F64(x), F64(y))
+  for corner in corners {
+    heading = (corner - start) / start.distance_to(corner)
+    expect edges_around(corners).any(edge => edge.distance_along(start, heading) is not none)
+  }
+}
+
+expect right.reflected(point(-3.0, 3.0)) == point(0.0, 1.0)
