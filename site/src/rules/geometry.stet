@@ -59,3 +59,9 @@ fn distance_to_disc(center: Vector, radius: F64, heading: Vector) -> F64? {
   if ahead < 0.0 or aside.abs() > radius { return none }
   ahead - (radius * radius - aside * aside).sqrt()
 }
+
+// A line from inside a polygon crosses an odd number of its edges.
+pub fn Vector.is_inside(self, corners: [Vector]) -> Bool {
+  right = point(1.0, 0.0)
+  edges_around(corners).count(edge => edge.distance_along(self, right) is not none) % 2 == 1
+}
