@@ -1,0 +1,109 @@
+// A reader walks in, sits by a globe, reads while it is bright enough, and leaves.
+import ./geometry { Shape, Vector, edges_around, point }
+import ./masonry { Alcove }
+import ./optics { candle }
+import ./sun { Time }
+
+// A page takes this many milliseconds, however much light there is to spare.
+pub const page_time = 100
+
+// The walk between a door and a seat.
+pub const walk_time = 9000
+
+pub data Book { title: Text, pages: u16 } where pages > 0
+
+pub fn Book.reading_time(self) -> Int { Int(@pages) * page_time }
+
+// What a reader has come for. They won't arrive before they're `due`.
+pub data Ticket { name: Text, book: Book, candles: Int, alcove: Alcove, due: Int } where candles > 0
+
+pub type Visit = expected | arriving(since: Time) | seated | finished(at: Time)
+
+pub type Reader {
+  pub readonly ticket: Ticket,
+  pub readonly visit: Visit,
+  pub readonly time_read: Int,
+}
+  claim 0 <= @time_read <= @ticket.book.reading_time()
+  // A book counts as finished just when its last page has been read.
+  claim (@visit is :finished(_)) == (@time_read == @ticket.book.reading_time())
+
+// Those who are due at dawn are already in their seats.
+pub fn Reader.new(ticket: Ticket) -> Reader {
+  Reader { ticket, visit: if ticket.due == 0 { :seated } else { :expected }, time_read: 0 }
+}
+
+pub fn Reader.pages_read(self) -> Int { @time_read / page_time }
+pub fn Reader.has_finished(self) -> Bool { @visit is :finished(_) }
+
+pub fn Reader.finished_at(self) -> Time? {
+  if @visit is :finished(at) { at } else { none }
+}
+
+pub fn Reader.holds(self, alcove: Int) -> Bool {
+  @ticket.alcove.id == alcove and @visit is :arriving(_) | :seated
+}
+
+pub fn Reader.can_read_by(self, light: Int) -> Bool {
+  @visit == :seated and light >= @ticket.candles * candle
+}
+
+// The reader at `now`, after `elapsed` more milliseconds with `light` on their alcove's globe.
+pub fn Reader.after(self, elapsed: Size, now: Time, light: Int, is_alcove_free: Bool) -> Reader {
+  claim identical(result.ticket, @ticket)
+  claim if @visit == :seated and light >= @ticket.candles * candle {
+    result.time_read == min(@time_read + elapsed, @ticket.book.pages * page_time)
+  } else {
+    result.time_read == @time_read
+  }
+
+  claim if @has_finished() { result.visit == @visit }
+
+  match @visit {
+    :expected if is_alcove_free and now >= @ticket.due => Reader { ..self, visit: :arriving(now) }
+    :arriving(since) if now - since >= walk_time => Reader { ..self, visit: :seated }
+    :seated if @can_read_by(light) => {
+      time_read = min(@time_read + elapsed, @ticket.book.reading_time())
+      is_done = time_read == @ticket.book.reading_time()
+      Reader { ..self, time_read, visit: if is_done { :finished(now) } else { :seated } }
+    }
+    else => self
+  }
+}
+
+// A reader who is on their feet. `facing` is 1 for right and -1 for left.
+pub data Walker { feet: Vector, facing: F64 }
+
+pub fn Reader.walker(self, now: Time) -> Walker? {
+  (door, seat) = (@ticket.alcove.door(), @ticket.alcove.seat())
+  match @visit {
+    :arriving(since) => walking(door, seat, now - since)
+    :finished(at) if now - at < walk_time => walking(seat, door, now - at)
+    else => none
+  }
+}
+
+fn walking(from: Vector, to: Vector, elapsed: Int) -> Walker {
+  Walker {
+    feet: from + (to - from) * (F64(elapsed) / F64(walk_time)),
+    facing: (to.x - from.x).sign(),
+  }
+}
+
+// A walker's outline, measured from their feet.
+pub const robe = [point(-15.0, 0.0), point(-9.0, -56.0), point(9.0, -56.0), point(15.0, 0.0)]
+pub const head = point(0.0, -65.0)
+pub const head_radius = 11.0
+
+// Someone who sits is this much shorter.
+pub const sitting_drop = point(0.0, 12.0)
+
+// The shapes with which the reader stops light, whether walking or sitting.
+pub fn Reader.body(self, now: Time) -> List<Shape> {
+  if @visit == :seated { return outline(@ticket.alcove.seat() + sitting_drop) }
+  if @walker(now) is some(walker) { outline(walker.feet) } else { [] }
+}
+
+fn outline(feet: Vector) -> List<Shape> {
+  edges_around(robe.map(corner => feet + corner)) + [Shape.disc(feet + head, head_radius)]
+}

@@ -1,0 +1,53 @@
+// Who comes to the vault in a day, what they read and where they sit.
+import random { Rng }
+import ./masonry { Vault, alcove_count }
+import ./reading { Book, Ticket }
+
+pub const reader_count = 18
+
+// Two readers are there at dawn, and after that one is due every so many milliseconds.
+const early_readers = 2
+const arrival_gap = 8000
+
+const names: List<Text> = [
+  "Ada", "Basil", "Cleo", "Dov", "Edda", "Farid", "Greta", "Hugo", "Imani", "Jun", "Kasia", "Lev",
+  "Mirela", "Nuno", "Odile", "Pim", "Quill", "Rumi", "Sanne", "Tycho", "Uma", "Vesna", "Wim",
+  "Yara",
+]
+
+const titles: List<Text> = [
+  "A History of Moths", "On Borrowed Light", "The Salt Almanac", "Letters to a Mole",
+  "An Atlas of Echoes", "The Patient Root", "Minor Eclipses", "A Grammar of Bees",
+  "The Well Digger", "Notes on Dust", "The Ninth Stair", "Lost Weathers",
+  "Of Owls and Debts", "The Glass Orchard", "Slow Rivers", "A Life of Lichen",
+  "The Last Sundial", "Tunnel Songs", "Advice to Comets", "The Ink Merchant",
+  "Tides of the Moon", "Small Volcanoes", "The Quiet Bell", "Rumors of Noon",
+]
+
+// Every alcove gets three readers, and the later ones may need more light.
+pub fn tickets(edit rng: Rng, vault: Vault) -> List<Ticket> {
+  chosen_names = rng.sample(names, reader_count)
+  chosen_titles = rng.sample(titles, reader_count)
+  var issued = List<Ticket>()
+  for i, alcove in seating(edit rng) {
+    is_early = i < early_readers
+    issued.push(Ticket {
+      name: chosen_names[i],
+      book: Book { title: chosen_titles[i], pages: u16(120 + 4 * rng.below(28)) },
+      candles: 10 + 5 * rng.below(if is_early { 3 } else { 5 + i / alcove_count }),
+      alcove: vault.alcoves[alcove],
+      due: if is_early { 0 } else { (i + 1 - early_readers) * arrival_gap },
+    })
+  }
+
+  issued
+}
+
+// The early readers take the top storey, which is the easiest to light.
+fn seating(edit rng: Rng) -> List<Int> {
+  every_alcove = List.filled_by(alcove_count, id => id)
+  var order: List<Int> = every_alcove
+  rng.shuffle(edit order[early_readers..])
+  while order.size < reader_count { order += rng.sample(every_alcove, alcove_count) }
+  order
+}
