@@ -1,0 +1,91 @@
+// One day in one vault. This is where the sun, the glass and the readers meet.
+import random
+import ./glassware { Glass }
+import ./masonry { Vault }
+import ./optics { Leg, Obstacle, candle, light_on }
+import ./reading { Reader }
+import ./roster
+import ./sun { Time }
+
+// Other files may rearrange the glass, but only `advance` changes the time or a reader.
+pub type Day {
+  pub readonly time: Time,
+  pub readonly vault: Vault,
+  pub readonly readers: List<Reader>,
+  pub glasses: List<Glass>,
+}
+
+pub fn Day.new(seed: Int) -> Day {
+  var rng = random.new(seed)
+  vault = masonry.carve(edit rng)
+  readers = roster.tickets(edit rng, vault).map(ticket => Reader(ticket))
+  Day { time: 0, vault, readers, glasses: glassware.full_set(edit rng) }
+}
+
+pub fn Day.is_over(self) -> Bool { @time == sun.dusk }
+
+fn Day.bodies(self) -> List<Obstacle> {
+  @readers.flat_map(reader => reader.body(@time)).map(shape => Obstacle { shape, surface: :body })
+}
+
+// Every ray of light in the vault at this moment.
+pub fn Day.legs(self) -> List<Leg> {
+  claim result.sum(leg => leg.landed()) <= sun.candles(@time) * candle
+  claim every leg in result { optics.is_unobstructed(leg, @vault.obstacles()) }
+  claim every leg in result { optics.is_unobstructed(leg, @bodies()) }
+
+  scene = @vault.obstacles() + @bodies() + @glasses.filter_map(glass => glass.obstacle())
+  optics.trace_rays(sun.beam(@time), scene)
+}
+
+// The reader who is in an alcove, or on the way to it.
+pub fn Day.reader_in(self, alcove: Int) -> Reader? {
+  @readers.first_where(reader => reader.holds(alcove))
+}
+
+// An alcove's readers take their turns in order.
+fn Day.is_next_in_line(self, index: Int) -> Bool {
+  alcove = @readers[index].ticket.alcove.id
+  @readers[..index].all(earlier => earlier.ticket.alcove.id != alcove or earlier.has_finished())
+}
+
+// Lets some milliseconds pass, under the light as it is now.
+pub fn Day.advance(edit self, milliseconds: Size) {
+  claim @time == min(old @time + milliseconds, sun.dusk)
+  claim @readers.size == old @readers.size
+
+  // The traced rays alone decide who reads.
+  claim every i, was in old @readers {
+    if was.visit == :seated
+        and light_on(old @legs(), was.ticket.alcove.id) >= was.ticket.candles * candle {
+      @readers[i].time_read
+        == min(was.time_read + @time - old @time, was.ticket.book.reading_time())
+    } else {
+      @readers[i].time_read == was.time_read
+    }
+  }
+
+  // No page is lost, and no book is finished a second time.
+  claim every i, was in old @readers { @readers[i].pages_read() >= was.pages_read() }
+  claim every i, was in old @readers {
+    if was.has_finished() { @readers[i].visit == was.visit }
+  }
+
+  elapsed = min(milliseconds, sun.dusk - @time)
+  (legs, now) = (@legs(), @time + elapsed)
+  @readers = List.filled_by(@readers.size, i => {
+    light = light_on(legs, @readers[i].ticket.alcove.id)
+    @readers[i].after(elapsed, now, light, @is_next_in_line(i))
+  })
+
+  @time = now
+  for edit glass in @glasses { glass.slip_for(elapsed) }
+}
+
+// The readers who have finished their books, each once, from the first to finish.
+pub fn Day.tally(self) -> List<Reader> {
+  claim is_permutation(result, @readers.filter(reader => reader.has_finished()))
+  claim result.size == @readers.count(reader => reader.pages_read() == reader.ticket.book.pages)
+
+  @readers.filter(reader => reader.has_finished()).sorted_by(reader => reader.finished_at() else 0)
+}

@@ -1,0 +1,59 @@
+// The mirrors and panes. Each one hangs in the hall and slowly turns, or waits in the rack.
+import random { Rng }
+import ./geometry { Vector, direction, point }
+import ./masonry
+import ./optics { Obstacle, Silvering }
+
+pub const half_length = 42.0
+pub const mirror_count = 4
+pub const glass_count = 9
+pub const rack_y = 766.0
+const rack_spacing = 58.0
+const racked_angle = 135.0
+
+pub data Glass {
+  key id: Int,
+  silvering: Silvering,
+  slip: F64,  // In degrees a second, and negative for counterclockwise.
+  angle: F64 = racked_angle,
+  hook: Vector? = none,  // Where it hangs, unless it's in the rack.
+  mark: Vector? = none,  // Where it was last aimed.
+}
+
+// The first mirror is already under the shaft, and throws the dawn just above an alcove.
+pub fn full_set(edit rng: Rng) -> List<Glass> {
+  var glasses = List<Glass>()
+  for id in 0..glass_count {
+    speed = 0.05 + 0.04 * rng.float()
+    silvering: Silvering = if id < mirror_count { :mirror } else { :pane }
+    glasses.push(Glass { id, silvering, slip: if rng.chance(0.5) { speed } else { -speed } })
+  }
+
+  glasses[0].hang(point(562.0, 262.0))
+  glasses[0].angle = 123.5
+  glasses
+}
+
+pub fn Glass.name(self) -> Text {
+  if @silvering == :mirror { "Mirror {@id + 1}" } else { "Pane {@id + 1 - mirror_count}" }
+}
+
+pub fn Glass.is_hung(self) -> Bool { @hook is not none }
+pub fn Glass.center(self) -> Vector { @hook else @slot() }
+
+// Its own place in the rack.
+pub fn Glass.slot(self) -> Vector {
+  point(masonry.middle + F64(@id - glass_count / 2) * rack_spacing, rack_y)
+}
+
+pub fn Glass.hang(edit self, spot: Vector) { (@hook, @mark) = (spot, none) }
+pub fn Glass.stow(edit self) { (@hook, @mark, @angle) = (none, none, racked_angle) }
+
+pub fn Glass.slip_for(edit self, milliseconds: Int) {
+  if @is_hung() { @angle += @slip * F64(milliseconds) / 1000.0 }
+}
+
+pub fn Glass.obstacle(self) -> Obstacle? {
+  (center, half) = (try @hook, direction(@angle) * half_length)
+  Obstacle { shape: :edge(center - half, center + half), surface: :glass(@id, @silvering) }
+}
