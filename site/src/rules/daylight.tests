@@ -4,8 +4,8 @@ import ./geometry { point }
 fn lit_day(seed: Int) -> Day {
   var day = Day(seed)
   edit mirror = day.glasses[0]
-  mirror.hang(point(570.0, 262.0))
-  mirror.angle = (64.0 + (day.vault.alcoves[0].globe() - mirror.center()).degrees()) / 2.0
+  mirror.hang(point(547.0, 262.0))
+  mirror.angle = (72.0 + (day.vault.alcoves[0].globe() - mirror.center()).degrees()) / 2.0
   day
 }
 
@@ -36,7 +36,7 @@ test "a beam that's left alone wanders off its globe" (seed: u8) {
 test "glass slips while it hangs, and not while it's in the rack" {
   var day = Day(1)
   run(edit day, 10)
-  expect 0.5 <= (day.glasses[0].angle - 123.5).abs() <= 0.9
+  expect 0.3 <= (day.glasses[0].angle - 129.0).abs() <= 0.65
   expect day.glasses[1..].all(glass => glass.angle == 135.0)
 }
 

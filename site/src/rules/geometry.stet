@@ -57,7 +57,7 @@ fn distance_to_disc(center: Vector, radius: F64, heading: Vector) -> F64? {
   if center.dot(center) <= radius * radius { return 0.0 }
   (ahead, aside) = (heading.dot(center), heading.cross(center))
   if ahead < 0.0 or aside.abs() > radius { return none }
-  ahead - (radius * radius - aside * aside).sqrt()
+  max(ahead - (radius * radius - aside * aside).sqrt(), 0.0)
 }
 
 // A line from inside a polygon crosses an odd number of its edges.

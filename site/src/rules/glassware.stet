@@ -24,13 +24,13 @@ pub data Glass {
 pub fn full_set(edit rng: Rng) -> List<Glass> {
   var glasses = List<Glass>()
   for id in 0..glass_count {
-    speed = 0.05 + 0.04 * rng.float()
+    speed = 0.03 + 0.035 * rng.float()
     silvering: Silvering = if id < mirror_count { :mirror } else { :pane }
     glasses.push(Glass { id, silvering, slip: if rng.chance(0.5) { speed } else { -speed } })
   }
 
-  glasses[0].hang(point(562.0, 262.0))
-  glasses[0].angle = 123.5
+  glasses[0].hang(point(540.0, 262.0))
+  glasses[0].angle = 129.0
   glasses
 }
 

@@ -31,6 +31,11 @@ pub data Leg { ray: Ray, length: F64, end: Surface }
 
 pub fn Leg.to(self) -> Vector { @ray.from + @ray.heading * @length }
 
+pub fn Leg.distance_to(self, spot: Vector) -> F64 {
+  along = @ray.heading.dot(spot - @ray.from).clamp(0.0, @length)
+  spot.distance_to(@ray.from + @ray.heading * along)
+}
+
 // The light that ends its journey with this leg.
 pub fn Leg.landed(self) -> Light {
   if @end is :glass(_, _) { 0 } else { @ray.light }

@@ -15,7 +15,7 @@ const ray_spacing = 2.0
 
 // The beam pivots about the middle of the shaft, and leans this far at dawn and at dusk.
 const pivot_depth = 22.0
-const widest_lean = 26.0
+const widest_lean = 18.0
 
 // How much of the day has gone, from 0 to 1.
 pub fn progress(time: Time) -> F64 { F64(time) / F64(dusk) }

@@ -4,5 +4,5 @@ expect clock(6 * hour - 1) == "11:55 am" and clock(6 * hour + hour / 2) == "12:3
 
 test "the beam swings from right to left, and is upright at noon" {
   expect [0, 6 * hour, dusk].map(time => beam(time)[0].heading.degrees().round())
-    == [64.0, 90.0, 116.0]
+    == [72.0, 90.0, 108.0]
 }
