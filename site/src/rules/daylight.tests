@@ -36,7 +36,7 @@ test "a beam that's left alone wanders off its globe" (seed: u8) {
 test "glass slips while it hangs, and not while it's in the rack" {
   var day = Day(1)
   run(edit day, 10)
-  expect 0.3 <= (day.glasses[0].angle - 129.0).abs() <= 0.65
+  expect 0.3 <= (day.glasses[0].angle - 126.3).abs() <= 0.65
   expect day.glasses[1..].all(glass => glass.angle == 135.0)
 }
 

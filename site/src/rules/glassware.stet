@@ -30,7 +30,7 @@ pub fn full_set(edit rng: Rng) -> List<Glass> {
   }
 
   glasses[0].hang(point(540.0, 262.0))
-  glasses[0].angle = 129.0
+  glasses[0].angle = 126.3
   glasses
 }
 

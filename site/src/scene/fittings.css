@@ -1,0 +1,10 @@
+.rack { fill: #1c1727; stroke: var(--stone-edge); stroke-width: 1.5; }
+.slot { fill: #110e19; }
+.caption { fill: var(--faint-ink); font-size: 12px; text-anchor: middle; }
+.bracket { fill: none; stroke: var(--brass); stroke-width: 2; }
+.caps { stroke: var(--brass); stroke-width: 5; stroke-linecap: round; }
+.pivot { fill: var(--brass); stroke: #2a1d0a; stroke-width: 1.5; }
+.mirror .face { fill: #aab6cc; stroke: #171322; stroke-width: 1.5; }
+.mirror .silver { stroke: #fff; stroke-width: 2.5; }
+.pane .face { fill: #1b6f7dbb; stroke: var(--pane); stroke-width: 1.5; }
+.pane .silver { stroke: #e4fdff; stroke-width: 2.5; stroke-dasharray: 5 5; }

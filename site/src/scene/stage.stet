@@ -1,0 +1,25 @@
+// The picture of the vault, from back to front.
+import ../game
+import ./backdrop { Backdrop }
+import ./beams { Beams }
+import ./fittings { Piece, Rack }
+import ./paths
+import ./sky { Sky }
+
+pub view Stage() {
+  <Backdrop vault={game.vault}/>
+  <svg id="vault" viewBox={paths.view_box} role="group" aria-label="The vault">
+    <defs>
+      <radialGradient id="glow">
+        <stop offset="0" stop-color="#fff2c2"/>
+        <stop offset="0.35" stop-color="#ffc766" stop-opacity="0.5"/>
+        <stop offset="1" stop-color="#ff9d3c" stop-opacity="0"/>
+      </radialGradient>
+    </defs>
+    <Sky time={game.day.time}/>
+    <path class="pier" d={paths.around(game.vault.pier())}/>
+    <Beams legs={game.legs} time={game.day.time}/>
+    <Rack glasses={game.day.glasses}/>
+    for glass in game.day.glasses { <Piece glass={glass}/> }
+  </svg>
+}
