@@ -11,6 +11,7 @@
   --ink: #f4ecdc;
   --faint-ink: #b5abc9;
   --sunlight: #ffd67e;
+  --ember: #ffa17a;
   --brass: #d5a24a;
   --pane: #7fe3ee;
 }
@@ -28,7 +29,9 @@ main {
 }
 
 .stage { grid-area: stage; position: relative; align-self: start; overflow: hidden; border-radius: 14px; }
+.ledger { grid-area: ledger; display: flex; flex-direction: column; gap: 0.9rem; }
 .masthead { grid-area: masthead; }
+p { margin: 0; }
 h1 { color: var(--sunlight); font-size: 2.4rem; font-weight: 500; line-height: 1; }
 h1 span { color: var(--ink); font-size: 1.3rem; font-style: italic; }
 

@@ -1,10 +1,10 @@
-import test_tabs { css, open_tab }
-import ./helpers { lines_of }
+import test_tabs { css, wait }
+import ./helpers { lines_of, open_vault }
 
 with test_tabs
 
 test "at dawn, ten rays come down the shaft, and a mirror throws them on the left wall" {
-  tab = open_tab("/")
+  tab = open_vault()
   expect tab.count(css(".mirror")) == 4 and tab.count(css(".pane")) == 5
   expect tab.count(css(".hung")) == 1
   lines = lines_of(tab, ".rays")
@@ -14,4 +14,52 @@ test "at dawn, ten rays come down the shaft, and a mirror throws them on the lef
     expect top.y == 96.0 and 474.0 < top.x < 526.0
     expect bounce == start and end.x < 215.0
   }
+}
+
+test "the sun waits until the day is begun, and stands still in a pause" {
+  tab = open_vault()
+  wait(20s)
+  expect tab.texts(css(".hour p")) == ["6:00 am", "The sun gives 60 candles"]
+  tab.click("Begin")
+  wait(30.4s)
+  tab.click("Pause")
+  wait(20s)
+  expect tab.texts(css(".hour p")) == ["8:00 am", "The sun gives 95 candles"]
+  tab.click("Resume")
+  wait(15.4s)
+  expect tab.texts(css(".clock")) == ["9:00 am"]
+}
+
+test "no daylight is lost while the tab is hidden" {
+  tab = open_vault()
+  tab.click("Begin")
+  wait(500ms)
+  tab.hide()
+  wait(10m)
+  tab.show()
+  wait(500ms)
+  expect tab.texts(css(".clock")) == ["6:00 am"] and tab.is_visible("Resume")
+}
+
+test "two readers are seated at dawn, and a third walks in" {
+  tab = open_vault()
+  expect tab.texts(css(".plaque")) == ["Needs 15 candles", "Needs 15 candles"]
+  tab.click("Begin")
+  wait(10s)
+  expect tab.count(css(".sitter")) == 2 and tab.count(css(".walker")) == 1
+  expect tab.texts(css(".need")) == ["15", "15", "20"]
+  expect tab.texts(css(".plaque"))[2] == "Will need 20 candles"
+  wait(8s)
+  expect tab.count(css(".sitter")) == 3
+}
+
+test "one ray of ten is too little to read by" {
+  tab = open_vault()
+  tab.click("Begin")
+
+  // By now the untended beam has drifted down to graze the first globe, and the sun gives 94.
+  wait(29s)
+  expect tab.texts(css(".plaque"))[0] == "Only 9 of 15 candles"
+  expect tab.attribute(css(".is-dim .gauge"), "stroke-dasharray") == "60 100"
+  expect tab.attribute(css(".is-dim .read"), "stroke-dasharray") == "0 224"
 }

@@ -1,7 +1,45 @@
-// The day that's being played.
+// The day that's being played, and the clock that drives it.
 import ./rules/daylight { Day }
+import ./rules/desks { survey }
+
+// At dawn the sun waits, so that the keeper can set out the glass.
+pub type Phase = dawn | running | paused | dusk
+
+// If the browser stalls, the day skips no more than this many milliseconds.
+const longest_step = 250
 
 pub var day = Day(1)
+pub var phase = Phase.dawn
 
 pub live vault = @day.vault
 pub live legs = @day.legs()
+pub live all_desks = survey(@day, @legs)
+pub live tally = @day.tally()
+
+pub fn run() {
+  if @phase is :dawn | :paused { @phase = :running }
+}
+
+pub fn pause() {
+  if @phase == :running { @phase = :paused }
+}
+
+task keep_time {
+  run while @phase == :running
+
+  var last_frame = (await Window.next_frame()).round()
+  while not @day.is_over() {
+    now = (await Window.next_frame()).round()
+    @day.advance((now - last_frame).to_int_clamped(0, longest_step))
+    last_frame = now
+  }
+
+  @phase = :dusk
+}
+
+task pause_when_hidden {
+  loop {
+    await Window.wait_for(["visibilitychange"])
+    pause()
+  }
+}

@@ -1,5 +1,5 @@
 // Steps and questions that the page tests share.
-import test_tabs { BrowserTab, css }
+import test_tabs { BrowserTab, css, open_tab }
 import ./rules/geometry { Vector, point }
 
 fn parse_point(text: Str) -> Vector {
@@ -14,4 +14,11 @@ pub fn lines_of(tab: BrowserTab, selector: Str) -> List<(Vector, Vector)> {
     (from, to) = line.cut('L')
     (parse_point(from), parse_point(to else ""))
   })
+}
+
+// A low frame rate lets a whole day pass quickly.
+pub fn open_vault(address: Str = "/") -> BrowserTab {
+  tab = open_tab(address)
+  tab.set_frame_rate(4)
+  tab
 }

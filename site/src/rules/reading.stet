@@ -14,8 +14,15 @@ pub data Book { title: Text, pages: u16 } where pages > 0
 
 pub fn Book.reading_time(self) -> Int { Int(@pages) * page_time }
 
-// What a reader has come for. They won't arrive before they're `due`.
-pub data Ticket { name: Text, book: Book, candles: Int, alcove: Alcove, due: Int } where candles > 0
+// Who a reader is, and what they've come for.
+pub data Ticket {
+  name: Text,
+  book: Book,
+  candles: Int,  // The least light that they can read by.
+  alcove: Alcove,
+  due: Int,      // They won't arrive before this time.
+  hue: Int = 0,  // The color of their robe, and of their book's spine.
+} where candles > 0
 
 pub type Visit = expected | arriving(since: Time) | seated | finished(at: Time)
 
@@ -100,7 +107,12 @@ pub const sitting_drop = point(0.0, 12.0)
 
 // The shapes with which the reader stops light, whether walking or sitting.
 pub fn Reader.body(self, now: Time) -> List<Shape> {
-  if @visit == :seated { return outline(@ticket.alcove.seat() + sitting_drop) }
+  if @visit == :seated {
+    seat = @ticket.alcove.seat()
+    knees = Shape.disc(seat - point(12.0 * @ticket.alcove.inward(), 13.0), 12.0)
+    return outline(seat + sitting_drop) + [knees]
+  }
+
   if @walker(now) is some(walker) { outline(walker.feet) } else { [] }
 }
 

@@ -9,6 +9,8 @@ pub const reader_count = 18
 const early_readers = 2
 const arrival_gap = 8000
 
+const hues = [12, 205, 42, 335, 160, 265, 85]
+
 const names: List<Text> = [
   "Ada", "Basil", "Cleo", "Dov", "Edda", "Farid", "Greta", "Hugo", "Imani", "Jun", "Kasia", "Lev",
   "Mirela", "Nuno", "Odile", "Pim", "Quill", "Rumi", "Sanne", "Tycho", "Uma", "Vesna", "Wim",
@@ -37,6 +39,7 @@ pub fn tickets(edit rng: Rng, vault: Vault) -> List<Ticket> {
       candles: 10 + 5 * rng.below(if is_early { 3 } else { 5 + i / alcove_count }),
       alcove: vault.alcoves[alcove],
       due: if is_early { 0 } else { (i + 1 - early_readers) * arrival_gap },
+      hue: hues[i % hues.size],
     })
   }
 

@@ -1,9 +1,11 @@
 // The picture of the vault, from back to front.
 import ../game
+import ./alcoves { Globe, Nook, Plaque }
 import ./backdrop { Backdrop }
 import ./beams { Beams }
 import ./fittings { Piece, Rack }
 import ./paths
+import ./people { Person }
 import ./sky { Sky }
 
 pub view Stage() {
@@ -15,10 +17,20 @@ pub view Stage() {
         <stop offset="0.35" stop-color="#ffc766" stop-opacity="0.5"/>
         <stop offset="1" stop-color="#ff9d3c" stop-opacity="0"/>
       </radialGradient>
+      <radialGradient id="lamplight" r="0.75">
+        <stop offset="0" stop-color="#ffc766" stop-opacity="0.6"/>
+        <stop offset="1" stop-color="#e0762a" stop-opacity="0.2"/>
+      </radialGradient>
     </defs>
     <Sky time={game.day.time}/>
+    for desk in game.all_desks { <Nook desk={desk}/> }
+    for i, reader in game.day.readers key i { <Person reader={reader} time={game.day.time}/> }
     <path class="pier" d={paths.around(game.vault.pier())}/>
     <Beams legs={game.legs} time={game.day.time}/>
+    for desk in game.all_desks {
+      <Globe desk={desk}/>
+      if desk.reader is some(reader) { <Plaque desk={desk} reader={reader}/> }
+    }
     <Rack glasses={game.day.glasses}/>
     for glass in game.day.glasses { <Piece glass={glass}/> }
   </svg>

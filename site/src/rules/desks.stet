@@ -1,0 +1,43 @@
+// How things stand in each alcove, in the figures and words that the page shows.
+import ./daylight { Day }
+import ./masonry { Alcove }
+import ./optics { Leg, candle, light_on }
+import ./reading { Reader }
+
+pub type Status = vacant | arriving | dark | dim | reading
+pub data Desk { key id: Int, alcove: Alcove, reader: Reader?, light: Int }
+
+pub fn survey(day: Day, legs: [Leg]) -> List<Desk> {
+  day.vault.alcoves.map(alcove => {
+    Desk {
+      id: alcove.id,
+      alcove,
+      reader: day.reader_in(alcove.id),
+      light: light_on(legs, alcove.id),
+    }
+  })
+}
+
+pub fn Desk.candles(self) -> Int { @light / candle }
+
+pub fn Desk.status(self) -> Status {
+  // The whole candles that are shown never disagree with whether someone can read.
+  claim (result == :reading)
+    == (@reader is some(reader) and reader.visit == :seated and @candles() >= reader.ticket.candles)
+
+  reader = @reader else return :vacant
+  if reader.visit != :seated { return :arriving }
+  if reader.can_read_by(@light) { return :reading }
+  if @candles() == 0 { :dark } else { :dim }
+}
+
+pub fn Desk.caption(self) -> Text {
+  needed = @reader?.ticket.candles else 0
+  match @status() {
+    :vacant => "Empty"
+    :arriving => "Will need {needed} candles"
+    :dark => "Needs {needed} candles"
+    :dim => "Only {@candles()} of {needed} candles"
+    :reading => "Reading by {@candles()} candles"
+  }
+}
