@@ -16,6 +16,18 @@ pub live legs = @day.legs()
 pub live all_desks = survey(@day, @legs)
 pub live tally = @day.tally()
 
+// Whether the glass can be moved.
+pub live is_open = @phase is :dawn | :running
+
+pub fn rearrange(change: fn(edit Day)) {
+  if @is_open { change(edit @day) }
+}
+
+// The day begins by itself once everyone who came at dawn can read.
+pub fn begin_if_ready() {
+  if @phase == :dawn and @all_desks.all(desk => desk.status() is :vacant | :reading) { run() }
+}
+
 pub fn run() {
   if @phase is :dawn | :paused { @phase = :running }
 }

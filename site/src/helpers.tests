@@ -22,3 +22,31 @@ pub fn open_vault(address: Str = "/") -> BrowserTab {
   tab.set_frame_rate(4)
   tab
 }
+
+// Places in vault 1, in the picture's own units.
+pub const first_mirror = point(540.0, 262.0)
+pub const dawn_beam = point(350.0, 254.0)
+pub const first_pane = point(500.0, 766.0)
+pub const wims_globe = point(156.0, 318.0)
+pub const quills_globe = point(839.0, 318.0)
+
+pub fn point_to(tab: BrowserTab, spot: Vector) { tab.point_at(css("#vault"), spot.x, spot.y) }
+
+pub fn drag(tab: BrowserTab, from: Vector, to: Vector) {
+  point_to(tab, from)
+  tab.pointer_down()
+  point_to(tab, to)
+  tab.pointer_up()
+}
+
+// Lights Wim with the mirror, and Quill with a pane in the sunbeam above it. That begins the day.
+pub fn light_both(tab: BrowserTab) {
+  drag(tab, dawn_beam, wims_globe)
+  drag(tab, first_pane, point(522.0, 185.0))
+  drag(tab, point(452.0, 162.0), quills_globe)
+}
+
+pub fn position(tab: BrowserTab, selector: Str) -> Vector {
+  transform = tab.attribute(css(selector), "transform") else panic("it has no transform")
+  parse_point(transform.replace("translate(", "").replace(")", ""))
+}

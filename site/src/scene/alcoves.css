@@ -7,6 +7,7 @@ text { fill: var(--ink); text-anchor: middle; }
 .wood, .stand, .glint, .leaf { fill: none; stroke-linecap: round; }
 .wood { stroke: #7d573a; stroke-width: 4; }
 .stand { stroke: #94733a; stroke-width: 3.5; }
+.is-reading :is(.wood, .stand) { stroke: #402612; }
 .pages { fill: #8b849b; }
 .is-reading .pages { fill: #fffaea; }
 .is-reading .leaf { stroke: #fff; stroke-width: 1.5; animation: turn-page 0.7s ease-in-out infinite; }

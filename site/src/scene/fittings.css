@@ -8,3 +8,10 @@
 .mirror .silver { stroke: #fff; stroke-width: 2.5; }
 .pane .face { fill: #1b6f7dbb; stroke: var(--pane); stroke-width: 1.5; }
 .pane .silver { stroke: #e4fdff; stroke-width: 2.5; stroke-dasharray: 5 5; }
+
+.halo { fill: transparent; transition: fill 0.15s; }
+.active .halo { fill: #ffffff1f; }
+.mark { stroke: #fff; stroke-opacity: 0.6; stroke-width: 2; stroke-linecap: round; }
+.stalk { stroke: #8a6a2f; stroke-width: 2; stroke-dasharray: 2 5; stroke-linecap: round; }
+.handle circle { fill: #241a10; stroke: var(--brass); stroke-width: 4; }
+.handle.active circle { fill: #fff; }

@@ -1,16 +1,30 @@
 // The picture of the vault, from back to front.
 import ../game
+import ../hand
+import ../rules/grips
 import ./alcoves { Globe, Nook, Plaque }
 import ./backdrop { Backdrop }
 import ./beams { Beams }
-import ./fittings { Piece, Rack }
+import ./fittings { Handle, Mark, Piece, Rack }
 import ./paths
 import ./people { Person }
 import ./sky { Sky }
 
 pub view Stage() {
   <Backdrop vault={game.vault}/>
-  <svg id="vault" viewBox={paths.view_box} role="group" aria-label="The vault">
+  <svg
+    id="vault"
+    viewBox={paths.view_box}
+    role="group"
+    aria-label="The vault"
+    class.can-grab={hand.grip is not none}
+    class.holding={hand.is_holding}
+    on.pointerdown={hand.press(event)}
+    on.pointermove={hand.move(event)}
+    on.pointerup={hand.release(event)}
+    on.pointercancel={hand.release(event)}
+    on.pointerleave={hand.leave()}
+  >
     <defs>
       <radialGradient id="glow">
         <stop offset="0" stop-color="#fff2c2"/>
@@ -27,11 +41,26 @@ pub view Stage() {
     for i, reader in game.day.readers key i { <Person reader={reader} time={game.day.time}/> }
     <path class="pier" d={paths.around(game.vault.pier())}/>
     <Beams legs={game.legs} time={game.day.time}/>
+    for glass in game.day.glasses { <Mark glass={glass}/> }
     for desk in game.all_desks {
       <Globe desk={desk}/>
       if desk.reader is some(reader) { <Plaque desk={desk} reader={reader}/> }
     }
-    <Rack glasses={game.day.glasses}/>
-    for glass in game.day.glasses { <Piece glass={glass}/> }
+    <Glassware/>
   </svg>
+}
+
+view Glassware() {
+  <Rack glasses={game.day.glasses}/>
+  for glass in game.day.glasses {
+    is_gripped = hand.grip?.glass() == glass.id
+    if glass.is_hung() {
+      <Handle
+        glass={glass}
+        spot={grips.handle(glass, game.legs)}
+        is_active={is_gripped and hand.grip is some(:aim(_, _))}
+      />
+    }
+    <Piece glass={glass} is_active={is_gripped}/>
+  }
 }
