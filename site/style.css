@@ -29,6 +29,28 @@ main {
 }
 
 .stage { grid-area: stage; position: relative; align-self: start; overflow: hidden; border-radius: 14px; }
+.notice {
+  grid-area: stage;
+  z-index: 1;
+  place-self: start center;
+  display: grid;
+  gap: 0.6rem;
+  justify-items: center;
+  max-width: 21rem;
+  margin-top: 42%;
+  padding: 0.9rem 1.3rem;
+  border: 1px solid var(--stone-edge);
+  border-radius: 12px;
+  background: #120f1be6;
+  font: 1.25rem/1.3 var(--font-heading);
+  text-align: center;
+  text-wrap: balance;
+}
+
+/* The glass can be dragged right through a tip. */
+p.notice { pointer-events: none; }
+main:has(.holding) .notice { opacity: 0.4; }
+
 .ledger { grid-area: ledger; display: flex; flex-direction: column; gap: 0.9rem; }
 .masthead { grid-area: masthead; }
 p { margin: 0; }
@@ -36,7 +58,8 @@ h1 { color: var(--sunlight); font-size: 2.4rem; font-weight: 500; line-height: 1
 h1 span { color: var(--ink); font-size: 1.3rem; font-style: italic; }
 
 @media (max-width: 56rem) {
-  main { grid-template: "masthead" "stage" "ledger" / minmax(0, 1fr); padding: 0.75rem 0; }
+  main { grid-template: "masthead" "stage" "notice" "ledger" / minmax(0, 1fr); padding: 0.75rem 0; }
   main > :not(.stage) { margin-inline: 0.75rem; }
   .stage { border-radius: 0; }
+  p.notice { grid-area: notice; margin-top: 0; font-size: 1.1rem; }
 }

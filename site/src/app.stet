@@ -1,4 +1,5 @@
 // Daylight for the Vault: a game about relaying one sunbeam among the readers of a buried library.
+import ./game
 import ./ledger { Ledger }
 import ./scene/stage { Stage }
 
@@ -6,6 +7,18 @@ view Page() {
   <main class="dark">
     <header class="masthead"><h1>"Daylight " <span>"for the Vault"</span></h1></header>
     <div class="stage"><Stage/></div>
+    <Notice/>
     <aside class="ledger"><Ledger/></aside>
   </main>
+}
+
+view Notice() {
+  if game.dawn_tip is some(tip) {
+    <p class="notice" role="status">{tip.words}</p>
+  } else if game.phase == :paused {
+    <div class="notice">
+      <p role="status">"The sun stands still."</p>
+      <button class="primary" on.click={game.run()}>"Carry on"</button>
+    </div>
+  }
 }

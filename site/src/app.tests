@@ -1,5 +1,6 @@
-import test_tabs { css, wait }
-import ./helpers { lines_of, open_vault }
+import test_tabs { BrowserTab, css, wait }
+import ./helpers { drag, first_mirror, lines_of, open_vault }
+import ./rules/geometry { point }
 
 with test_tabs
 
@@ -62,4 +63,29 @@ test "one ray of ten is too little to read by" {
   expect tab.texts(css(".plaque"))[0] == "Only 9 of 15 candles"
   expect tab.attribute(css(".is-dim .gauge"), "stroke-dasharray") == "60 100"
   expect tab.attribute(css(".is-dim .read"), "stroke-dasharray") == "0 224"
+}
+
+fn follow_hint(tab: BrowserTab) {
+  (from, to) = lines_of(tab, ".trail")[0]
+  drag(tab, from, to)
+}
+
+test "doing what the tips say begins the day" {
+  tab = open_vault()
+  expect tab.is_visible("Wim is waiting in the dark. Drag the beam onto the globe.")
+  follow_hint(tab)
+  expect tab.is_visible("Quill needs light too. Drag a pane into the sunbeam to split it.")
+  follow_hint(tab)
+  expect tab.is_visible("Drag the pane's beam to Quill. The day begins when both can read.")
+  follow_hint(tab)
+  expect tab.count(css(".notice")) == 0 and tab.is_visible("Pause")
+  expect tab.is_visible("Nobody is waiting. Watch for beams that slip.")
+}
+
+test "a keeper who puts away the only mirror is told what's wrong" {
+  tab = open_vault()
+  drag(tab, first_mirror, point(500.0, 780.0))
+  expect tab.is_visible("Drag a mirror into the sunbeam, under the shaft.")
+  tab.click("Begin")
+  expect tab.is_visible("The sunbeam is missing your glass. Drag a mirror back into it.")
 }

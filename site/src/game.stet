@@ -1,4 +1,5 @@
 // The day that's being played, and the clock that drives it.
+import ./rules/advice
 import ./rules/daylight { Day }
 import ./rules/desks { survey }
 
@@ -15,6 +16,12 @@ pub live vault = @day.vault
 pub live legs = @day.legs()
 pub live all_desks = survey(@day, @legs)
 pub live tally = @day.tally()
+
+pub live dawn_tip: advice.Tip? = if @phase == :dawn {
+  advice.at_dawn(@day, @legs, @all_desks)
+} else {
+  none
+}
 
 // Whether the glass can be moved.
 pub live is_open = @phase is :dawn | :running

@@ -41,6 +41,7 @@ pub fn Reader.new(ticket: Ticket) -> Reader {
 }
 
 pub fn Reader.pages_read(self) -> Int { @time_read / page_time }
+pub fn Reader.pages_left(self) -> Int { @ticket.book.pages - @pages_read() }
 pub fn Reader.has_finished(self) -> Bool { @visit is :finished(_) }
 
 pub fn Reader.finished_at(self) -> Time? {

@@ -8,6 +8,7 @@ import ./beams { Beams }
 import ./fittings { Handle, Mark, Piece, Rack }
 import ./paths
 import ./people { Person }
+import ./pointer_hint { PointerHint }
 import ./sky { Sky }
 
 pub view Stage() {
@@ -47,6 +48,9 @@ pub view Stage() {
       if desk.reader is some(reader) { <Plaque desk={desk} reader={reader}/> }
     }
     <Glassware/>
+    if game.dawn_tip?.drag is some((from, to)) and not hand.is_holding {
+      <PointerHint from={from} to={to}/>
+    }
   </svg>
 }
 
