@@ -52,14 +52,18 @@ p.notice { pointer-events: none; }
 main:has(.holding) .notice { opacity: 0.4; }
 
 .ledger { grid-area: ledger; display: flex; flex-direction: column; gap: 0.9rem; }
-.masthead { grid-area: masthead; }
+.masthead { grid-area: masthead; display: flex; align-items: center; }
 p { margin: 0; }
-h1 { color: var(--sunlight); font-size: 2.4rem; font-weight: 500; line-height: 1; }
+h1 { flex: 1; margin: 0; color: var(--sunlight); font-size: 2.4rem; font-weight: 500; line-height: 1; }
 h1 span { color: var(--ink); font-size: 1.3rem; font-style: italic; }
+
+/* News appears in the sky, where it covers nothing that's in play. */
+.toasts { --toasts-inset: 1.5rem auto auto 4rem; }
 
 @media (max-width: 56rem) {
   main { grid-template: "masthead" "stage" "notice" "ledger" / minmax(0, 1fr); padding: 0.75rem 0; }
   main > :not(.stage) { margin-inline: 0.75rem; }
   .stage { border-radius: 0; }
+  .toasts { --toasts-inset: auto 1rem 1rem auto; }
   p.notice { grid-area: notice; margin-top: 0; font-size: 1.1rem; }
 }

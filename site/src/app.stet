@@ -1,14 +1,20 @@
 // Daylight for the Vault: a game about relaying one sunbeam among the readers of a buried library.
+import widgets/toasts
+import ./chime { SoundButton }
 import ./game
 import ./ledger { Ledger }
 import ./scene/stage { Stage }
 
 view Page() {
   <main class="dark">
-    <header class="masthead"><h1>"Daylight " <span>"for the Vault"</span></h1></header>
+    <header class="masthead">
+      <h1>"Daylight " <span>"for the Vault"</span></h1>
+      <SoundButton/>
+    </header>
     <div class="stage"><Stage/></div>
     <Notice/>
     <aside class="ledger"><Ledger/></aside>
+    <toasts.ToastList/>
   </main>
 }
 

@@ -1,4 +1,6 @@
 // The day that's being played, and the clock that drives it.
+import widgets/toasts
+import ./chime
 import ./rules/advice
 import ./rules/daylight { Day }
 import ./rules/desks { survey }
@@ -43,13 +45,23 @@ pub fn pause() {
   if @phase == :running { @phase = :paused }
 }
 
+fn step(milliseconds: Size) {
+  already_finished = @tally.size
+  @day.advance(milliseconds)
+  for place, reader in @tally {
+    if place < already_finished { continue }
+    toasts.show("{reader.ticket.name} finished {reader.ticket.book.title}.", duration: 3s)
+    chime.ring(place)
+  }
+}
+
 task keep_time {
   run while @phase == :running
 
   var last_frame = (await Window.next_frame()).round()
   while not @day.is_over() {
     now = (await Window.next_frame()).round()
-    @day.advance((now - last_frame).to_int_clamped(0, longest_step))
+    step((now - last_frame).to_int_clamped(0, longest_step))
     last_frame = now
   }
 

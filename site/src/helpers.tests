@@ -50,3 +50,9 @@ pub fn position(tab: BrowserTab, selector: Str) -> Vector {
   transform = tab.attribute(css(selector), "transform") else panic("it has no transform")
   parse_point(transform.replace("translate(", "").replace(")", ""))
 }
+
+// Puts the two beams of `light_both` back on their globes.
+pub fn touch_up(tab: BrowserTab) {
+  drag(tab, point(420.0, 283.0), wims_globe)
+  drag(tab, point(640.0, 230.0), quills_globe)
+}

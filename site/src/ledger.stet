@@ -2,7 +2,10 @@
 import icons { Icon }
 import ./game
 import ./rules/advice
+import ./rules/desks { Desk }
+import ./rules/roster { reader_count }
 import ./rules/sun
+import ./shelf { Shelf }
 
 pub view Ledger() {
   <Hour/>
@@ -13,6 +16,13 @@ pub view Ledger() {
       {advice.by_day(game.legs, game.all_desks)}
     }
   </p>
+  <div>
+    <h2 class="count">"{game.tally.size} of {reader_count} books finished"</h2>
+    <Shelf tally={game.tally}/>
+  </div>
+  <ul class="desks" aria-label="Alcoves">
+    for desk in game.all_desks { <Card desk={desk}/> }
+  </ul>
 }
 
 view Hour() {
@@ -31,4 +41,17 @@ view Hour() {
     </button>
     <progress aria-label="From dawn to dusk" max={sun.dusk} value={game.day.time}></progress>
   </div>
+}
+
+// The cards are laid out as the alcoves are.
+view Card(desk: Desk) {
+  <li class="is-{desk.status().name}">
+    if desk.reader is some(reader) {
+      book = reader.ticket.book
+      <strong style.color="hsl({reader.ticket.hue} 60% 74%)">{reader.ticket.name}</strong>
+      <cite>{book.title}</cite>
+      <span>"{reader.pages_read()} of {book.pages} pages"</span>
+    }
+    <span class="light-level">{desk.caption()}</span>
+  </li>
 }

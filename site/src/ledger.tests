@@ -1,0 +1,52 @@
+import test_tabs { BrowserTab, css, wait }
+import ./helpers { drag, first_mirror, light_both, open_vault, touch_up }
+import ./rules/geometry { point }
+
+with test_tabs
+
+fn card(tab: BrowserTab, alcove: Int) -> List<Text> {
+  tab.texts(css(".desks li:nth-child({alcove + 1}) > *"))
+}
+
+test "each card names its alcove's reader, book and need" {
+  tab = open_vault()
+  expect card(tab, 0) == ["Wim", "A History of Moths", "0 of 224 pages", "Needs 15 candles"]
+  expect card(tab, 1) == ["Quill", "Small Volcanoes", "0 of 220 pages", "Needs 15 candles"]
+  expect card(tab, 2) == ["Empty"]
+  expect tab.is_visible("0 of 18 books finished") and tab.count(css(".spine")) == 0
+}
+
+test "pages turn ten a second, and are kept when the light goes" {
+  tab = open_vault()
+  light_both(tab)
+  wait(5.05s)
+  expect card(tab, 0)[2] == "50 of 224 pages"
+  drag(tab, first_mirror, point(500.0, 780.0))
+  wait(5s)
+  expect card(tab, 0)[2..] == ["50 of 224 pages", "Needs 15 candles"]
+  expect tab.attribute(css(".is-dark .read"), "stroke-dasharray") == "50 224"
+
+  // Quill has half of the sun's 72 candles.
+  expect card(tab, 1)[2..] == ["100 of 220 pages", "Reading by 36 candles"]
+}
+
+test "a finished book is announced and shelved, once" {
+  tab = open_vault()
+  light_both(tab)
+  wait(11s)
+  touch_up(tab)
+  wait(11.2s)
+  expect tab.is_visible("1 of 18 books finished")
+  expect tab.count(css(".toast")) == 1
+    and tab.has_text(css(".toast"), "Quill finished Small Volcanoes.")
+  wait(10s)
+  expect tab.is_visible("2 of 18 books finished") and tab.count(css(".gap")) == 16
+  expect tab.attribute(css(".spine:nth-child(2)"), "title") == "A History of Moths"
+}
+
+test "muting is remembered" {
+  tab = open_vault()
+  tab.click("Mute")
+  tab.reload()
+  expect tab.is_visible("Unmute")
+}

@@ -1,0 +1,18 @@
+// The finished books, standing in the order in which they were finished.
+import ./rules/reading { Reader }
+import ./rules/roster { reader_count }
+
+pub view Shelf(tally: List<Reader>) {
+  <div class="shelf" aria-hidden="true">
+    for reader in tally key reader.ticket.name {
+      book = reader.ticket.book
+      <span
+        class="spine"
+        title={book.title}
+        style.height="{40 + book.pages / 4}%"
+        style.background-color="hsl({reader.ticket.hue} 45% 52%)"
+      ></span>
+    }
+    for place in tally.size..reader_count { <span class="gap"></span> }
+  </div>
+}
