@@ -1,6 +1,7 @@
 // Daylight for the Vault: a game about relaying one sunbeam among the readers of a buried library.
 import widgets/toasts
 import ./chime { SoundButton }
+import ./dusk/print { Print }
 import ./game
 import ./ledger { Ledger }
 import ./scene/stage { Stage }
@@ -11,7 +12,14 @@ view Page() {
       <h1>"Daylight " <span>"for the Vault"</span></h1>
       <SoundButton/>
     </header>
-    <div class="stage"><Stage/></div>
+    <div class="stage">
+      if game.phase == :dusk {
+        caption = "Where the light fell · {game.tally.size.with_noun("book", "books")} finished"
+        <Print day={game.day} streaks={game.exposure.streaks} caption={caption}/>
+      } else {
+        <Stage/>
+      }
+    </div>
     <Notice/>
     <aside class="ledger"><Ledger/></aside>
     <toasts.ToastList/>

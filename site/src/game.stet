@@ -4,6 +4,7 @@ import ./chime
 import ./rules/advice
 import ./rules/daylight { Day }
 import ./rules/desks { survey }
+import ./rules/exposures { Exposure }
 
 // At dawn the sun waits, so that the keeper can set out the glass.
 pub type Phase = dawn | running | paused | dusk
@@ -13,6 +14,7 @@ const longest_step = 250
 
 pub var day = Day(1)
 pub var phase = Phase.dawn
+pub var exposure = Exposure()
 
 pub live vault = @day.vault
 pub live legs = @day.legs()
@@ -46,8 +48,9 @@ pub fn pause() {
 }
 
 fn step(milliseconds: Size) {
-  already_finished = @tally.size
+  (already_finished, start, shining) = (@tally.size, @day.time, @legs)
   @day.advance(milliseconds)
+  @exposure.record(shining, start, @day.time)
   for place, reader in @tally {
     if place < already_finished { continue }
     toasts.show("{reader.ticket.name} finished {reader.ticket.book.title}.", duration: 3s)

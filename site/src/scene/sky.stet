@@ -1,12 +1,16 @@
 // The world above ground: the sun, the hills, and the lens that bends the sun into the shaft.
-import ../rules/geometry { point }
+import ../rules/geometry { Vector, point }
 import ../rules/masonry { ground, middle, shaft_radius, width }
 import ../rules/sun { Time }
 import ./paths
 
+pub fn sun_position(time: Time) -> Vector {
+  point(210.0 + 580.0 * sun.progress(time), 66.0 - 42.0 * sun.altitude(time))
+}
+
 pub view Sky(time: Time) {
   live altitude = sun.altitude(time)
-  live sun_at = point(210.0 + 580.0 * sun.progress(time), 66.0 - 42.0 * @altitude)
+  live sun_at = sun_position(time)
 
   <defs>
     <linearGradient id="twilight" x2="0" y2="1">
