@@ -2,7 +2,7 @@
 
 @palette { color: #f2bd5a; gray: cool }
 
-:root {
+:root, .dark {
   --font-heading: "Iowan Old Style", "Palatino Linotype", Palatino, Georgia, "Liberation Serif", serif;
   --night: #120f1b;
   --panel: #1e192b;
@@ -14,6 +14,16 @@
   --ember: #ffa17a;
   --brass: #d5a24a;
   --pane: #7fe3ee;
+
+  /* The look's own surfaces, tinted to match the rock. */
+  --background: var(--night);
+  --card: var(--panel);
+  --popover: var(--panel);
+  --secondary: #2f2940;
+  --muted: #2f2940;
+  --accent: #3a3350;
+  --border: #332c46;
+  color-scheme: dark;
 }
 
 html, body, main { background: var(--night); color: var(--ink); }

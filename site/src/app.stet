@@ -2,6 +2,7 @@
 import widgets/toasts
 import ./chime { SoundButton }
 import ./dusk/print { Print }
+import ./dusk/tally { Tally }
 import ./game
 import ./ledger { Ledger }
 import ./scene/stage { Stage }
@@ -21,7 +22,9 @@ view Page() {
       }
     </div>
     <Notice/>
-    <aside class="ledger"><Ledger/></aside>
+    <aside class="ledger">
+      if game.phase == :dusk { <Tally/> } else { <Ledger/> }
+    </aside>
     <toasts.ToastList/>
   </main>
 }
@@ -33,6 +36,7 @@ view Notice() {
     <div class="notice">
       <p role="status">"The sun stands still."</p>
       <button class="primary" on.click={game.run()}>"Carry on"</button>
+      <button class="ghost" on.click={game.start_over()}>"Start the day over"</button>
     </div>
   }
 }

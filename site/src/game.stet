@@ -39,6 +39,8 @@ pub fn begin_if_ready() {
   if @phase == :dawn and @all_desks.all(desk => desk.status() is :vacant | :reading) { run() }
 }
 
+pub fn start_over() { (@day, @exposure, @phase) = (Day(1), Exposure(), :dawn) }
+
 pub fn run() {
   if @phase is :dawn | :paused { @phase = :running }
 }

@@ -1,4 +1,5 @@
 // The picture of where the light fell. Its colors are attributes, so that it can be saved as it is.
+import browser
 import ../rules/daylight { Day }
 import ../rules/exposures { Streak }
 import ../rules/masonry { Alcove }
@@ -8,10 +9,25 @@ import ../scene/beams { brightness }
 import ../scene/paths
 import ../scene/sky { sun_position }
 
-// The morning is a cool blue, noon is gold and the evening is rose.
-fn hue_at(time: Time) -> F64 {
-  progress = sun.progress(time)
-  if progress < 0.5 { 215.0 - 340.0 * progress } else { 130.0 - 170.0 * progress }
+pub fn save(file_name: Str) {
+  picture = document.query_selector("#print") else return
+  Files.download(
+    File([XMLSerializer().serialize_to_string(picture)], file_name, type: "image/svg+xml")
+  )
+}
+
+// The color of the light every three hours, from a blue dawn, through a gold noon, to a rose dusk.
+const tints = [(80, 130, 255), (110, 215, 235), (255, 205, 90), (255, 120, 60), (235, 70, 150)]
+
+fn tint_at(time: Time) -> (Int, Int, Int) {
+  span = 3 * sun.hour
+  index = min(time / span, tints.size - 2)
+  (from, to, along) = (tints[index], tints[index + 1], time - index * span)
+  (
+    from.0 + (to.0 - from.0) * along / span,
+    from.1 + (to.1 - from.1) * along / span,
+    from.2 + (to.2 - from.2) * along / span,
+  )
 }
 
 pub view Print(day: Day, streaks: List<Streak>, caption: Str) {
@@ -28,7 +44,7 @@ pub view Print(day: Day, streaks: List<Streak>, caption: Str) {
     <path d={paths.around(day.vault.pier())} fill="#191428" stroke="#4d4468" stroke-width="2"/>
     <Hours/>
     for hour in 0..12 {
-      <g class="exposure" style.animation-delay="{hour * 180}ms">
+      <g class="exposure" style.mix-blend-mode="screen" style.animation-delay="{hour * 180}ms">
         for i, streak in streaks if streak.time / sun.hour == hour key i {
           <Trace streak={streak}/>
         }
@@ -47,19 +63,20 @@ pub view Print(day: Day, streaks: List<Streak>, caption: Str) {
 }
 
 view Trace(streak: Streak) {
-  (hue, strength) = (hue_at(streak.time).round(), brightness(streak.light))
+  (red, green, blue) = tint_at(streak.time)
+  strength = brightness(streak.light)
 
   <path
     class="streak"
     d={paths.through([streak.from, streak.to])}
-    stroke="hsl({hue} 100% 72%)"
-    stroke-opacity={(0.42 * strength).to_fixed(2)}
+    stroke="rgb({red} {green} {blue})"
+    stroke-opacity={(0.6 * strength).to_fixed(2)}
   />
   if streak.has_landed {
     <circle
       r="6"
       transform={paths.moved_to(streak.to)}
-      fill="hsl({hue} 100% 80%)"
+      fill="rgb({red} {green} {blue})"
       fill-opacity={(0.25 * strength).to_fixed(2)}
     />
   }
@@ -69,7 +86,8 @@ view Trace(streak: Streak) {
 view Hours() {
   for hour in 0..=12 {
     time = hour * sun.hour
-    <g transform={paths.moved_to(sun_position(time))} fill="hsl({hue_at(time).round()} 100% 72%)">
+    (red, green, blue) = tint_at(time)
+    <g transform={paths.moved_to(sun_position(time))} fill="rgb({red} {green} {blue})">
       <circle r="7"/>
       if hour % 3 == 0 { <text y="28" font-size="16">{sun.clock(time)}</text> }
     </g>

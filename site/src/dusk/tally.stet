@@ -1,0 +1,93 @@
+// The day's account, which takes the ledger's place at dusk.
+import fields
+import icons { Icon }
+import extra/data_table
+import ../game
+import ../rules/reading { Reader }
+import ../rules/roster { reader_count }
+import ../rules/sun
+import ../shelf { Shelf }
+import ./print
+
+table rank(books: Size) -> Str {
+  0       => "Friend of the moths"
+  1..=3   => "Candle stub"
+  4..=6   => "Lamplighter"
+  7..=10  => "Keeper of mirrors"
+  11..=14 => "Master of the shaft"
+  15..=17 => "Bringer of noon"
+  else    => "A second sun"
+}
+
+pub view Tally() {
+  live pages = game.day.readers.sum(reader => reader.pages_read())
+
+  <div>
+    <h2 tabindex="-1" autofocus>"{game.tally.size} of {reader_count} books finished"</h2>
+    <p class="rank">"{rank(game.tally.size)} · {@pages.with_noun("page", "pages")} read"</p>
+    <Shelf tally={game.tally}/>
+  </div>
+  <Shares/>
+  <div class="choices">
+    <button on.click={game.start_over()}><Icon name={icons.rotate_ccw}/>"Play again"</button>
+    <button on.click={print.save("daylight.svg")}>
+      <Icon name={icons.download}/>"Save picture"
+    </button>
+  </div>
+  <Books/>
+}
+
+view Shares() {
+  live shares = game.exposure.shares()
+
+  <section>
+    <h3>"Where the light went"</h3>
+    <div class="bar">
+      for (fate, percent) in @shares key fate {
+        <span class={fate.name} style.width="{percent}%"></span>
+      }
+    </div>
+    <ul class="shares">
+      for (fate, percent) in @shares key fate {
+        <li class={fate.name}>"{percent}% {fate.label}"</li>
+      }
+    </ul>
+  </section>
+}
+
+data Row { title: Text, pages: Text, finished: Text }
+Row is fields.Fields
+
+fn row_for(reader: Reader) -> Row {
+  book = reader.ticket.book
+  Row {
+    title: book.title,
+    pages: if reader.has_finished() {
+      "{book.pages}"
+    } else {
+      "{reader.pages_read()} of {book.pages}"
+    },
+    finished: reader.finished_at().map(time => sun.clock(time)) else "Not yet",
+  }
+}
+
+// The finished books come first, and then those that were only begun.
+view Books() {
+  live begun =
+    game.day.readers.filter(reader => reader.pages_read() > 0 and not reader.has_finished())
+  live rows = (game.tally + @begun).map(reader => row_for(reader))
+  live columns = [
+    data_table.column("title", "Book", sortable: false),
+    data_table.column("pages", "Pages", sortable: false, numeric: true),
+    data_table.column("finished", "Finished", sortable: false, numeric: true),
+  ]
+  live books = data_table.table(@rows, row => row.title, @columns)
+
+  <data_table.Table
+    class="books"
+    table={@books}
+    label="Books"
+    empty="Nobody turned a page today."
+    cards={false}
+  />
+}

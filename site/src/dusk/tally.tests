@@ -1,0 +1,57 @@
+import test_tabs { BrowserTab, css, wait }
+import ../helpers { drag, first_mirror, light_both, open_vault, touch_up }
+import ../rules/geometry { point }
+
+with test_tabs
+
+const rack = point(500.0, 780.0)
+
+expect [0, 3, 4, 17, 18].map(books => "{rank(books)}")
+  == ["Friend of the moths", "Candle stub", "Lamplighter", "Bringer of noon", "A second sun"]
+
+test "the tally lists a finished book and a begun one, and playing again clears it" {
+  set_time_limit(3m)
+  tab = open_vault()
+  light_both(tab)
+  wait(11s)
+  touch_up(tab)
+  wait(11.25s)
+  drag(tab, first_mirror, rack)
+  drag(tab, point(522.0, 185.0), rack)
+  wait(160s)
+
+  expect tab.is_focused(css("h2", text: "1 of 18 books finished"))
+  expect tab.is_visible("Candle stub · 442 pages read")
+  expect tab.texts(css("td"))
+    == ["Small Volcanoes", "220", "7:25 am", "A History of Moths", "222 of 224", "Not yet"]
+  expect tab.count(css(".book")) == 1 and tab.count(css(":nth-child(2 of .harvest) .book")) == 1
+
+  // The globes had 22 seconds at 73 candles, in a day of 180 seconds at 105.
+  expect tab.texts(css(".shares .globes")) == ["9% on the globes"]
+
+  tab.click("Play again")
+  expect tab.is_visible("0 of 18 books finished") and tab.is_visible("0 of 224 pages")
+  expect tab.is_visible("6:00 am") and tab.count(css(".hung")) == 1
+}
+
+test "a day with no glass has an empty tally, and a picture that can be saved" {
+  set_time_limit(3m)
+  tab = open_vault()
+
+  // Nothing is left of a day that was started over.
+  light_both(tab)
+  wait(10s)
+  tab.click("Pause")
+  tab.click("Start the day over")
+
+  drag(tab, first_mirror, rack)
+  tab.click("Begin")
+  wait(181s)
+  expect tab.is_visible("Friend of the moths · 0 pages read")
+  expect tab.is_visible("Nobody turned a page today.") and tab.is_visible("0% on the globes")
+
+  tab.click("Save picture")
+  [file] = tab.downloads() else panic("there should be one download")
+  expect file.text().contains(`xmlns="http://www.w3.org/2000/svg"`)
+  expect file.text().split_text(`class="streak`).list().size - 1 == 450
+}
