@@ -1,4 +1,5 @@
 // Daylight for the Vault: a game about relaying one sunbeam among the readers of a buried library.
+import widgets/dialog
 import widgets/toasts
 import ./chime { SoundButton }
 import ./dusk/print { Print }
@@ -6,6 +7,7 @@ import ./dusk/tally { Tally }
 import ./game
 import ./ledger { Ledger }
 import ./scene/stage { Stage }
+import ./vaults { VaultPicker }
 
 view Page() {
   <main class="dark">
@@ -15,7 +17,7 @@ view Page() {
     </header>
     <div class="stage">
       if game.phase == :dusk {
-        caption = "Where the light fell · {game.tally.size.with_noun("book", "books")} finished"
+        caption = "Where the light fell in vault {vaults.number} · {game.tally.size.with_noun("book", "books")} finished"
         <Print day={game.day} streaks={game.exposure.streaks} caption={caption}/>
       } else {
         <Stage/>
@@ -24,7 +26,9 @@ view Page() {
     <Notice/>
     <aside class="ledger">
       if game.phase == :dusk { <Tally/> } else { <Ledger/> }
+      <VaultPicker/>
     </aside>
+    <dialog.ConfirmDialog/>
     <toasts.ToastList/>
   </main>
 }

@@ -1,10 +1,12 @@
 // The day that's being played, and the clock that drives it.
 import widgets/toasts
 import ./chime
+import ./records
 import ./rules/advice
 import ./rules/daylight { Day }
 import ./rules/desks { survey }
 import ./rules/exposures { Exposure }
+import ./vaults
 
 // At dawn the sun waits, so that the keeper can set out the glass.
 pub type Phase = dawn | running | paused | dusk
@@ -12,7 +14,7 @@ pub type Phase = dawn | running | paused | dusk
 // If the browser stalls, the day skips no more than this many milliseconds.
 const longest_step = 250
 
-pub var day = Day(1)
+pub var day = Day(vaults.number)
 pub var phase = Phase.dawn
 pub var exposure = Exposure()
 
@@ -39,7 +41,15 @@ pub fn begin_if_ready() {
   if @phase == :dawn and @all_desks.all(desk => desk.status() is :vacant | :reading) { run() }
 }
 
-pub fn start_over() { (@day, @exposure, @phase) = (Day(1), Exposure(), :dawn) }
+pub fn start_over() {
+  (@day, @exposure, @phase) = (Day(vaults.number), Exposure(), :dawn)
+}
+
+task follow_address {
+  restart on vaults.number
+
+  start_over()
+}
 
 pub fn run() {
   if @phase is :dawn | :paused { @phase = :running }
@@ -71,6 +81,7 @@ task keep_time {
   }
 
   @phase = :dusk
+  records.enter(vaults.number, @tally.size)
 }
 
 task pause_when_hidden {

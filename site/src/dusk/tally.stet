@@ -7,6 +7,7 @@ import ../rules/reading { Reader }
 import ../rules/roster { reader_count }
 import ../rules/sun
 import ../shelf { Shelf }
+import ../vaults
 import ./print
 
 table rank(books: Size) -> Str {
@@ -30,7 +31,7 @@ pub view Tally() {
   <Shares/>
   <div class="choices">
     <button on.click={game.start_over()}><Icon name={icons.rotate_ccw}/>"Play again"</button>
-    <button on.click={print.save("daylight.svg")}>
+    <button on.click={print.save("daylight-vault-{vaults.number}.svg")}>
       <Icon name={icons.download}/>"Save picture"
     </button>
   </div>

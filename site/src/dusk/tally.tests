@@ -32,6 +32,16 @@ test "the tally lists a finished book and a begun one, and playing again clears 
   tab.click("Play again")
   expect tab.is_visible("0 of 18 books finished") and tab.is_visible("0 of 224 pages")
   expect tab.is_visible("6:00 am") and tab.count(css(".hung")) == 1
+
+  // A worse day doesn't replace the best, which outlasts a reload and belongs to this vault alone.
+  drag(tab, first_mirror, rack)
+  tab.click("Begin")
+  wait(181s)
+  expect tab.is_visible("Play again")
+  tab.reload()
+  expect tab.is_visible("Best: 1 book")
+  tab.click("Next vault")
+  expect tab.is_visible("No tally yet")
 }
 
 test "a day with no glass has an empty tally, and a picture that can be saved" {

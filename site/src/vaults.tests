@@ -1,0 +1,38 @@
+import test_tabs { BrowserTab, css, wait }
+import ./helpers { open_vault }
+
+with test_tabs
+
+fn layout(tab: BrowserTab) -> (Text?, List<Text>) {
+  (tab.attribute(css(".pier"), "d"), tab.texts(css(".desks cite")))
+}
+
+test "a vault's address gives anyone the same vault, and Back returns to the last" {
+  tab = open_vault()
+  first = layout(tab)
+  expect tab.is_disabled("Previous vault")
+  tab.click("Next vault")
+  expect tab.address() == "/?vault=2" and tab.is_visible("Vault 2") and layout(tab) != first
+  expect layout(open_vault("/?vault=2")) == layout(tab)
+  tab.back()
+  expect layout(tab) == first
+}
+
+test "an address that names no vault opens the first" {
+  tab = open_vault("/?vault={each("moth", "0", "-3", "9223372036854775807")}")
+  expect tab.is_visible("Vault 1")
+}
+
+test "leaving in the middle of the day asks first, and the sun waits for the answer" {
+  tab = open_vault()
+  tab.click("Begin")
+  wait(15.5s)
+  tab.click("Next vault")
+  wait(30s)
+  tab.click("Stay")
+  expect tab.is_visible("Vault 1") and tab.is_visible("7:00 am")
+  tab.click("Next vault")
+  tab.click("Leave")
+  wait(5s)
+  expect tab.is_visible("Vault 2") and tab.is_visible("6:00 am") and tab.is_visible("Begin")
+}
