@@ -5,15 +5,18 @@ import ./chime { SoundButton }
 import ./dusk/print { Print }
 import ./dusk/tally { Tally }
 import ./game
+import ./help { Help }
+import ./keys
 import ./ledger { Ledger }
 import ./scene/stage { Stage }
 import ./vaults { VaultPicker }
 
 view Page() {
-  <main class="dark">
+  <main class="dark" on.keydown={keys.press(event)}>
     <header class="masthead">
       <h1>"Daylight " <span>"for the Vault"</span></h1>
       <SoundButton/>
+      <Help/>
     </header>
     <div class="stage">
       if game.phase == :dusk {

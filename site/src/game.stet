@@ -1,6 +1,7 @@
 // The day that's being played, and the clock that drives it.
 import widgets/toasts
 import ./chime
+import ./keys
 import ./records
 import ./rules/advice
 import ./rules/daylight { Day }
@@ -43,6 +44,7 @@ pub fn begin_if_ready() {
 
 pub fn start_over() {
   (@day, @exposure, @phase) = (Day(vaults.number), Exposure(), :dawn)
+  keys.put_down()
 }
 
 task follow_address {
@@ -57,6 +59,10 @@ pub fn run() {
 
 pub fn pause() {
   if @phase == :running { @phase = :paused }
+}
+
+pub fn toggle_pause() {
+  if @phase == :running { pause() } else { run() }
 }
 
 fn step(milliseconds: Size) {

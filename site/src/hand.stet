@@ -1,5 +1,6 @@
 // The keeper's hand: where the pointer is, and what it's holding.
 import ./game
+import ./keys
 import ./rules/geometry { Vector, point }
 import ./rules/grips { Grip }
 import ./rules/masonry
@@ -37,6 +38,7 @@ fn is_other_pointer(event: PointerEvent) -> Bool {
 
 pub fn press(event: PointerEvent) {
   if event.button != 0 or is_other_pointer(event) { return }
+  keys.put_down()
   @pointer = locate(event)
   @hold = within_reach().map(found => Hold { pointer_id: event.id, grip: found })
 }

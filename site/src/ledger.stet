@@ -31,7 +31,7 @@ view Hour() {
       <p class="clock" role="timer">{sun.clock(game.day.time)}</p>
       <p class="sunlight">"The sun gives {sun.candles(game.day.time)} candles"</p>
     </div>
-    <button on.click={if game.phase == :running { game.pause() } else { game.run() }}>
+    <button on.click={game.toggle_pause()}>
       <Icon name={if game.phase == :running { icons.pause } else { icons.play }}/>
       match game.phase {
         :dawn => "Begin"

@@ -47,6 +47,7 @@ pub fn Glass.slot(self) -> Vector {
 }
 
 pub fn Glass.hang(edit self, spot: Vector) { (@hook, @mark) = (spot, none) }
+pub fn Glass.turn(edit self, degrees: F64) { (@angle, @mark) = (@angle + degrees, none) }
 pub fn Glass.stow(edit self) { (@hook, @mark, @angle) = (none, none, racked_angle) }
 
 pub fn Glass.slip_for(edit self, milliseconds: Int) {

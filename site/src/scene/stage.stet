@@ -1,6 +1,7 @@
 // The picture of the vault, from back to front.
 import ../game
 import ../hand
+import ../keys
 import ../rules/grips
 import ./alcoves { Globe, Nook, Plaque }
 import ./backdrop { Backdrop }
@@ -65,6 +66,6 @@ view Glassware() {
         is_active={is_gripped and hand.grip is some(:aim(_, _))}
       />
     }
-    <Piece glass={glass} is_active={is_gripped}/>
+    <Piece glass={glass} is_active={is_gripped or keys.picked == glass.id}/>
   }
 }

@@ -1,0 +1,45 @@
+import test_tabs { BrowserTab, css, wait }
+import ./helpers { first_mirror, open_vault, position }
+
+with test_tabs
+
+fn press_all(tab: BrowserTab, presses: [(Str, Int)]) {
+  for (key, times) in presses {
+    for _ in 0..times { tab.press(key) }
+  }
+}
+
+test "the keys alone can light both readers, and so begin the day" {
+  tab = open_vault()
+  press_all(tab, [("1", 1), ("shift+a", 1)])
+  expect tab.texts(css(".plaque")) == ["Reading by 60 candles", "Needs 15 candles"]
+  press_all(tab, [("5", 1), ("up", 17), ("right", 3), ("shift+d", 18), ("d", 5)])
+  expect position(tab, ".pane.hung") == point(524.0, 184.0)
+  expect tab.texts(css(".plaque")) == ["Reading by 30 candles", "Reading by 30 candles"]
+  expect tab.is_visible("Pause")
+}
+
+test "a glass that's put away stays away" {
+  tab = open_vault()
+  press_all(tab, [("1", 1), ("left", 1), ("down", 2)])
+  expect position(tab, ".glass.active") == point(532.0, 278.0)
+  press_all(tab, [("x", 2), ("up", 9), ("a", 1)])
+  expect tab.count(css(".hung")) == 0 and tab.count(css(".glass.active")) == 0
+}
+
+test "the keys move nothing in a pause, and nothing is picked after starting over" {
+  tab = open_vault()
+  press_all(tab, [("1", 1), ("p", 2), ("left", 1), ("2", 1)])
+  expect position(tab, ".hung") == first_mirror
+  tab.click("Start the day over")
+  tab.press("left")
+  expect position(tab, ".hung") == first_mirror
+}
+
+test "the sun waits while the help is open, whatever is pressed" {
+  tab = open_vault()
+  press_all(tab, [("p", 1), ("?", 1), ("p", 1)])
+  wait(20s)
+  tab.click("Back to the vault")
+  expect tab.is_visible("6:00 am") and tab.is_visible("The sun stands still.")
+}
