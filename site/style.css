@@ -17,6 +17,7 @@
 
   /* The look's own surfaces, tinted to match the rock. */
   --background: var(--night);
+  --foreground: var(--ink);
   --card: var(--panel);
   --popover: var(--panel);
   --secondary: #2f2940;
@@ -30,7 +31,7 @@ html, body, main { background: var(--night); color: var(--ink); }
 
 /* The picture is as large as the window's height allows, and the ledger stands beside it. */
 main {
-  --stage-width: max(36rem, (100dvh - 2rem) * 1000 / 810);
+  --stage-width: calc((100svh - 2rem) * 1000 / 810);
   display: grid;
   grid-template: "stage masthead" auto "stage ledger" 1fr / minmax(0, var(--stage-width)) 20rem;
   gap: 0.75rem 1.5rem;
@@ -38,7 +39,15 @@ main {
   padding: 1rem;
 }
 
-.stage { grid-area: stage; position: relative; align-self: start; overflow: hidden; border-radius: 14px; }
+.stage {
+  grid-area: stage;
+  position: sticky;
+  top: 1rem;
+  align-self: start;
+  overflow: hidden;
+  border-radius: 14px;
+}
+
 .notice {
   grid-area: stage;
   z-index: 1;
@@ -47,7 +56,7 @@ main {
   gap: 0.6rem;
   justify-items: center;
   max-width: 21rem;
-  margin-top: 42%;
+  margin-top: 44%;
   padding: 0.9rem 1.3rem;
   border: 1px solid var(--stone-edge);
   border-radius: 12px;
@@ -64,16 +73,22 @@ main:has(.holding) .notice { opacity: 0.4; }
 .ledger { grid-area: ledger; display: flex; flex-direction: column; gap: 0.9rem; }
 .masthead { grid-area: masthead; display: flex; align-items: center; }
 p { margin: 0; }
-h1 { flex: 1; margin: 0; color: var(--sunlight); font-size: 2.4rem; font-weight: 500; line-height: 1; }
-h1 span { color: var(--ink); font-size: 1.3rem; font-style: italic; }
+h1 { flex: 1; margin: 0; color: var(--sunlight); font-size: 2.1rem; font-weight: 500; line-height: 1; }
+h1 span { color: var(--ink); font-size: 1.15rem; font-style: italic; }
 
 /* News appears in the sky, where it covers nothing that's in play. */
-.toasts { --toasts-inset: 1.5rem auto auto 4rem; }
+.toasts { --toasts-inset: 1.25rem auto auto max(1.75rem, (100vw - var(--stage-width) - 20rem) / 2); }
 
-@media (max-width: 56rem) {
+/* On a phone that's held sideways, a tip mustn't hide the whole hall. */
+@media (max-height: 32rem) {
+  .notice { max-width: 14rem; padding: 0.4rem 0.6rem; font-size: 0.9rem; }
+}
+
+/* In a tall or narrow window, the ledger goes below the picture. */
+@media (orientation: portrait), (max-width: 38rem) {
   main { grid-template: "masthead" "stage" "notice" "ledger" / minmax(0, 1fr); padding: 0.75rem 0; }
-  main > :not(.stage) { margin-inline: 0.75rem; }
-  .stage { border-radius: 0; }
+  .masthead, .ledger { margin-inline: 0.75rem; }
+  .stage { position: relative; top: 0; border-radius: 0; }
   .toasts { --toasts-inset: auto 1rem 1rem auto; }
   p.notice { grid-area: notice; margin-top: 0; font-size: 1.1rem; }
 }

@@ -89,3 +89,13 @@ test "a keeper who puts away the only mirror is told what's wrong" {
   tab.click("Begin")
   expect tab.is_visible("The sunbeam is missing your glass. Drag a mirror back into it.")
 }
+
+test "the whole picture is in view on a laptop, and on a phone either way up" {
+  tab = open_vault()
+  for (width, height) in [(1366, 650), (390, 800), (844, 390), (320, 600)] {
+    tab.resize(width, height)
+    picture = tab.bounding_box(css("#vault"))
+    expect picture.y + picture.height <= F64(height) and picture.width >= 300.0
+    expect not tab.overflows_horizontally(css("html"))
+  }
+}

@@ -49,7 +49,7 @@ pub view Help() {
           " to "
           <kbd>"9"</kbd> "."
         </p>
-        <shortcuts.Sheet commands={keys.glass_commands + keys.page_commands}/>
+        <shortcuts.Sheet commands={keys.listed}/>
       </details>
       <footer>
         <button class="primary" on.click={@is_open = false}>"Back to the vault"</button>

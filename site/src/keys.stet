@@ -13,7 +13,7 @@ const hoist_y = 320.0
 
 pub type Move = pick(id: Int) | slide(dx: F64, dy: F64) | turn(degrees: F64) | stow | pause | help
 
-pub const glass_commands: List<Command<Move>> = [
+const glass_commands: List<Command<Move>> = [
   Command { id: :slide(-stride, 0.0), label: "Move it left", keys: "left" },
   Command { id: :slide(stride, 0.0), label: "Move it right", keys: "right" },
   Command { id: :slide(0.0, -stride), label: "Move it up", keys: "up" },
@@ -25,10 +25,13 @@ pub const glass_commands: List<Command<Move>> = [
   Command { id: :stow, label: "Put it away", keys: "x" },
 ]
 
-pub const page_commands: List<Command<Move>> = [
+const page_commands: List<Command<Move>> = [
   Command { id: :pause, label: "Pause or go on", keys: "p" },
   Command { id: :help, label: "Show this help", keys: "?" },
 ]
+
+// The help lists these, and describes the picks in one sentence.
+pub const listed = glass_commands + page_commands
 
 const picks: List<Command<Move>> = List.filled_by(glass_count, id => {
   Command { id: Move.pick(id), label: "Pick a glass", keys: "{id + 1}" }
@@ -62,6 +65,8 @@ fn pick(id: Int) {
     edit glass = day.glasses[id]
     if not glass.is_hung() { glass.hang(point(glass.slot().x, hoist_y)) }
   })
+
+  game.begin_if_ready()
 }
 
 fn adjust(move: Move) {

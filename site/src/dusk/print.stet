@@ -70,7 +70,7 @@ view Trace(streak: Streak) {
     class="streak"
     d={paths.through([streak.from, streak.to])}
     stroke="rgb({red} {green} {blue})"
-    stroke-opacity={(0.6 * strength).to_fixed(2)}
+    stroke-opacity={(0.45 * strength).to_fixed(2)}
   />
   if streak.has_landed {
     <circle

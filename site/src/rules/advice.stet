@@ -14,21 +14,26 @@ pub data Tip { words: Text, drag: (Vector, Vector)? = none }
 // Leads a new keeper through aiming and splitting, while the sun waits.
 pub fn at_dawn(day: Day, legs: [Leg], desks: [Desk]) -> Tip {
   waiting = desks.first_where(desk => desk.status() is :dark | :dim)
-    else return Tip { words: "Both can read. Press Begin." }
+    else return Tip { words: "Both can read. Let go, and the day begins." }
   (name, globe) = (waiting.reader?.ticket.name else "", waiting.alcove.globe())
   if is_sun_missed(legs) {
-    return Tip { words: "Drag a mirror into the sunbeam, under the shaft." }
+    Tip { words: "Drag a mirror into the sunbeam, under the shaft." }
+  } else if desks.any(desk => desk.status() == :reading) {
+    how_to_split(day, legs, name, globe)
+  } else {
+    how_to_aim(day, legs, name, globe)
   }
+}
 
-  if desks.all(desk => desk.status() != :reading) {
-    start =
-      legs.filter_map(leg => leg.ray.sender).last().map(id => grips.handle(day.glasses[id], legs))
-    return Tip {
-      words: "{name} is waiting in the dark. Drag the beam onto the globe.",
-      drag: start.map(from => (from, globe)),
-    }
+fn how_to_aim(day: Day, legs: [Leg], name: Str, globe: Vector) -> Tip {
+  sender = legs.filter_map(leg => leg.ray.sender).last()
+  Tip {
+    words: "{name} is waiting in the dark. Drag the beam onto the globe.",
+    drag: sender.map(id => (grips.handle(day.glasses[id], legs), globe)),
   }
+}
 
+fn how_to_split(day: Day, legs: [Leg], name: Str, globe: Vector) -> Tip {
   panes = day.glasses.filter(glass => glass.silvering == :pane)
   if panes.first_where(pane => legs.any(leg => leg.ray.sender == pane.id)) is some(lit) {
     return Tip {
