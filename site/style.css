@@ -18,6 +18,8 @@
   /* The look's own surfaces, tinted to match the rock. */
   --background: var(--night);
   --foreground: var(--ink);
+  --muted-foreground: var(--faint-ink);
+  --primary-text: var(--sunlight);
   --card: var(--panel);
   --popover: var(--panel);
   --secondary: #2f2940;
