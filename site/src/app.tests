@@ -99,3 +99,5 @@ test "the whole picture is in view on a laptop, and on a phone either way up" {
     expect not tab.overflows_horizontally(css("html"))
   }
 }
+
+test "random clicks and keys break nothing" { open_vault().run_random_steps(80) }

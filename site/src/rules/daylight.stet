@@ -32,10 +32,38 @@ fn Day.bodies(self) -> List<Obstacle> {
 pub fn Day.legs(self) -> List<Leg> {
   claim result.sum(leg => leg.landed()) <= sun.candles(@time) * candle
   claim every leg in result { optics.is_unobstructed(leg, @vault.obstacles()) }
-  claim every leg in result { optics.is_unobstructed(leg, @bodies()) }
+  claim every leg in result {
+    every reader in @readers {
+      every shape in reader.body(@time) {
+        not optics.is_nearer(Obstacle { shape, surface: :body }, leg.ray, leg.length)
+      }
+    }
+  }
 
   scene = @vault.obstacles() + @bodies() + @glasses.filter_map(glass => glass.obstacle())
   optics.trace_rays(sun.beam(@time), scene)
+}
+
+// However the glass is set, the six globes together get no more than the sun gives.
+pub proof fn globes_share_one_sun(day: Day) {
+  claim on_all_globes(day.legs()) <= sun.candles(day.time) * candle
+
+  no_leg_counts_twice(day.legs())
+}
+
+spec fn on_all_globes(legs: [Leg]) -> Int {
+  light_on(legs, 0)
+    + light_on(legs, 1)
+    + light_on(legs, 2)
+    + light_on(legs, 3)
+    + light_on(legs, 4)
+    + light_on(legs, 5)
+}
+
+proof fn no_leg_counts_twice(legs: [Leg]) {
+  claim on_all_globes(legs) <= legs.sum(leg => leg.landed())
+
+  if legs.size > 0 { no_leg_counts_twice(legs[..legs.size - 1]) }
 }
 
 // The reader who is in an alcove, or on the way to it.
@@ -53,6 +81,7 @@ fn Day.is_next_in_line(self, index: Int) -> Bool {
 pub fn Day.advance(edit self, milliseconds: Size) {
   claim @time == min(old @time + milliseconds, sun.dusk)
   claim @readers.size == old @readers.size
+  claim every i, was in old @readers { identical(@readers[i].ticket, was.ticket) }
 
   // The traced rays alone decide who reads.
   claim every i, was in old @readers {

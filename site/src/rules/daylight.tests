@@ -1,4 +1,6 @@
-import ./geometry { point }
+import ./aiming
+import ./geometry { Vector, point }
+import ./grips
 
 // The first mirror is set to throw the dawn on the upper left globe.
 fn lit_day(seed: Int) -> Day {
@@ -66,4 +68,83 @@ test "in the dark, six readers wait until dusk and the rest never get a seat" {
   run(edit day, 200)
   expect day.is_over() and day.tally().is_empty()
   expect day.readers.map(reader => reader.visit == :seated) == List.filled_by(18, i => i < 6)
+}
+
+// This doesn't use the tracer's shapes. A head is a disc, and a robe is at least this wide.
+fn is_inside_walker(spot: Vector, feet: Vector) -> Bool {
+  from_feet = spot - feet
+  from_feet.distance_to(point(0.0, -65.0)) < 10.9
+    or (from_feet.x.abs() < 8.9 and -55.9 < from_feet.y < -0.1)
+}
+
+fn expect_clear_of_walkers(day: Day) {
+  walkers = day.readers.filter_map(reader => reader.walker(day.time))
+  for leg in day.legs() {
+    for walker in walkers {
+      for along in 1..leg.length.to_int_clamped() by 8 {
+        expect not is_inside_walker(leg.ray.from + leg.ray.heading * F64(along), walker.feet)
+      }
+    }
+  }
+}
+
+type GlassId = Int where 0 <= it < glassware.glass_count
+
+test "wherever glass is hung, a beam that's aimed at a walker never goes through them" (
+  seed: u8,
+  moves: List<(GlassId, u8, u8)>,
+) {
+  var day = Day(seed)
+  for (id, x, y) in moves {
+    grips.carry(edit day, id, point(245.0 + 2.0 * F64(x), 180.0 + 2.0 * F64(y)))
+  }
+
+  for _ in 0..8 {
+    day.advance(5000)
+    walker = day.readers.filter_map(reader => reader.walker(day.time)).first() else continue
+    aiming.aim(edit day, 0, walker.feet - point(0.0, 50.0))
+    expect_clear_of_walkers(day)
+  }
+}
+
+// Sends the whole beam to one alcove, by way of three mirrors.
+fn relay_to(edit day: Day, alcove: masonry.Alcove) {
+  middle_ray = sun.beam(day.time)[5]
+  lower = alcove.spot(-130.0, 52.0)
+  stops = [
+    middle_ray.from + middle_ray.heading * 150.0,
+    point(lower.x, 215.0),
+    lower,
+    alcove.globe(),
+  ]
+  for edit glass in day.glasses { glass.stow() }
+  for id in 0..3 {
+    day.glasses[id].hang(stops[id])
+    aiming.aim(edit day, id, stops[id + 1])
+  }
+}
+
+test "a keeper who never splits the beam finishes some books, but far from all" {
+  var day = Day(each(1..=4))
+  var finished = List<Text>()
+  while not day.is_over() {
+    seated = day.readers.filter(reader => reader.visit == :seated)
+    if seated.min_by(reader => reader.pages_left()) is some(next) {
+      relay_to(edit day, next.ticket.alcove)
+    }
+
+    run(edit day, 2)
+    for reader in day.readers {
+      if reader.pages_left() == 0 and not finished.has(reader.ticket.name) {
+        finished.push(reader.ticket.name)
+      }
+    }
+
+    for alcove in 0..6 {
+      expect day.readers.count(reader => reader.holds(alcove)) <= 1
+    }
+  }
+
+  expect day.tally().map(reader => reader.ticket.name) == finished
+  expect 5 <= finished.size <= 12
 }

@@ -63,10 +63,23 @@ pub spec fn is_nearer(obstacle: Obstacle, ray: Ray, length: F64) -> Bool {
   obstacle.shape.distance_along(ray.from, ray.heading) is some(distance) and distance < length
 }
 
+// Whether the leg really reaches the thing that it's said to end on.
+pub spec fn meets_its_end(leg: Leg, scene: [Obstacle]) -> Bool {
+  leg.end == :sky or any obstacle in scene {
+    obstacle.surface == leg.end
+      and identical(obstacle.shape.distance_along(leg.ray.from, leg.ray.heading), some(leg.length))
+  }
+}
+
+// Whether `leg` starts just where `before` struck a glass.
+spec fn carries_on(leg: Leg, before: Leg) -> Bool {
+  before.end is :glass(_, _) and identical(leg.ray.from, before.to())
+}
+
 // Returns the ray's leg, and the shape that it ends on.
 fn cast(ray: Ray, scene: [Obstacle]) -> (Leg, Shape?) {
   claim identical(result.0.ray, ray)
-  claim is_unobstructed(result.0, scene)
+  claim is_unobstructed(result.0, scene) and meets_its_end(result.0, scene)
 
   var length = horizon, end = Surface.sky
   var struck: Shape? = none
@@ -86,11 +99,14 @@ fn cast(ray: Ray, scene: [Obstacle]) -> (Leg, Shape?) {
 fn follow(ray: Ray, scene: [Obstacle], bounces_left: Size) -> List<Leg> {
   claim result.sum(leg => leg.landed()) <= ray.light
   claim every leg in result { leg.ray.light <= ray.light }
-  claim every leg in result { is_unobstructed(leg, scene) }
+  claim every leg in result { is_unobstructed(leg, scene) and meets_its_end(leg, scene) }
 
   // Only glass passes light on.
   claim result.size >= 1 and identical(result[0].ray, ray)
   claim result[0].end is :glass(_, _) or result.size == 1
+  claim every leg in result {
+    identical(leg.ray, ray) or any before in result { carries_on(leg, before) }
+  }
 
   (leg, struck) = cast(ray, scene)
   (:glass(id, silvering), some(shape)) = (leg.end, struck) else return [leg]
@@ -111,7 +127,7 @@ fn follow(ray: Ray, scene: [Obstacle], bounces_left: Size) -> List<Leg> {
 
 pub fn trace_rays(rays: [Ray], scene: [Obstacle]) -> List<Leg> {
   claim result.sum(leg => leg.landed()) <= rays.sum(ray => ray.light)
-  claim every leg in result { is_unobstructed(leg, scene) }
+  claim every leg in result { is_unobstructed(leg, scene) and meets_its_end(leg, scene) }
 
   var legs = List<Leg>()
   for ray in rays { legs += follow(ray, scene, most_bounces) }
