@@ -2,7 +2,7 @@
 
 @palette { color: #f2bd5a; gray: cool }
 
-:root, .dark {
+:root {
   --font-heading: "Iowan Old Style", "Palatino Linotype", Palatino, Georgia, "Liberation Serif", serif;
   --night: #120f1b;
   --panel: #1e192b;
@@ -14,8 +14,11 @@
   --ember: #ffa17a;
   --brass: #d5a24a;
   --pane: #7fe3ee;
+  color-scheme: dark;
+}
 
-  /* The look's own surfaces, tinted to match the rock. */
+/* The look's own surfaces, tinted to match the rock. */
+.dark {
   --background: var(--night);
   --foreground: var(--ink);
   --muted-foreground: var(--faint-ink);
@@ -26,7 +29,6 @@
   --muted: #2f2940;
   --accent: #3a3350;
   --border: #332c46;
-  color-scheme: dark;
 }
 
 html, body, main { background: var(--night); color: var(--ink); }
