@@ -48,7 +48,7 @@ pub fn light_both(tab: BrowserTab) {
 
 pub fn position(tab: BrowserTab, selector: Str) -> Vector {
   transform = tab.attribute(css(selector), "transform") else panic("it has no transform")
-  parse_point(transform.replace("translate(", "").replace(")", ""))
+  parse_point(transform.cut(')').0.replace("translate(", ""))
 }
 
 // Puts the two beams of `light_both` back on their globes.

@@ -28,6 +28,7 @@ test "the tally lists a finished book and a begun one, and playing again clears 
 
   // The globes had 22 seconds at 73 candles, in a day of 180 seconds at 105.
   expect tab.texts(css(".shares .globes")) == ["9% on the globes"]
+  expect tab.attribute(css(".bar .globes"), "style") == "width: 9%;"
 
   tab.click("Play again")
   expect tab.is_visible("0 of 18 books finished") and tab.is_visible("0 of 224 pages")
