@@ -128,6 +128,10 @@ fn follow(ray: Ray, scene: [Obstacle], bounces_left: Size) -> List<Leg> {
 pub fn trace_rays(rays: [Ray], scene: [Obstacle]) -> List<Leg> {
   claim result.sum(leg => leg.landed()) <= rays.sum(ray => ray.light)
   claim every leg in result { is_unobstructed(leg, scene) and meets_its_end(leg, scene) }
+  claim every leg in result {
+    (any ray in rays { identical(leg.ray, ray) })
+      or any before in result { carries_on(leg, before) }
+  }
 
   var legs = List<Leg>()
   for ray in rays { legs += follow(ray, scene, most_bounces) }
