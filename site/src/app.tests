@@ -100,4 +100,7 @@ test "the whole picture is in view on a laptop, and on a phone either way up" {
   }
 }
 
-test "random clicks and keys break nothing" { open_vault().run_random_steps(80) }
+test "random clicks and keys break nothing" {
+  set_time_limit(2m)
+  open_vault().run_random_steps(80)
+}

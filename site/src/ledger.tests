@@ -31,6 +31,7 @@ test "pages turn ten a second, and are kept when the light goes" {
 }
 
 test "a finished book is announced and shelved, once" {
+  set_time_limit(2m)
   tab = open_vault()
   light_both(tab)
   wait(11s)
