@@ -100,6 +100,10 @@ pub fn Day.advance(edit self, milliseconds: Size) {
     if was.has_finished() { @readers[i].visit == was.visit }
   }
 
+  // Every mirror and pane slips.
+  claim @glasses.size == old @glasses.size
+  claim every i, was in old @glasses { glassware.has_slipped(@glasses[i], was, @time - old @time) }
+
   elapsed = min(milliseconds, sun.dusk - @time)
   (legs, now) = (@legs(), @time + elapsed)
   @readers = List.filled_by(@readers.size, i => {

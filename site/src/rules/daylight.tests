@@ -42,6 +42,24 @@ test "glass slips while it hangs, and not while it's in the rack" {
   expect day.glasses[1..].all(glass => glass.angle == 135.0)
 }
 
+test "every mirror and pane slips off its mark, at any frame rate" (seed: u16) {
+  var day = Day(seed)
+  for id in 0..9 {
+    day.glasses[id].hang(point(260.0 + 60.0 * F64(id), 320.0))
+    aiming.aim(edit day, id, point(300.0, 700.0))
+  }
+
+  aimed = copy day.glasses
+  for milliseconds in [16, 17, 250, 717, 9000] { day.advance(milliseconds) }
+  for id, glass in day.glasses {
+    expect 0.2999 < (glass.angle - aimed[id].angle).abs() < 0.6501
+    expect glass.hook == aimed[id].hook and glass.mark == aimed[id].mark
+  }
+}
+
+expect Day(1).glasses.any(glass => glass.slip < 0.0)
+expect Day(1).glasses.any(glass => glass.slip > 0.0)
+
 test "a passing reader shades a globe, which is lit again once they've gone by" {
   var day = Day(1)
   run(edit day, 9)

@@ -11,10 +11,13 @@ pub const rack_y = 766.0
 const rack_spacing = 58.0
 const racked_angle = 135.0
 
+// In degrees a second, and negative for counterclockwise. No glass holds still, and none spins.
+type Slip = F64 where 0.03 <= it.abs() <= 0.07
+
 pub data Glass {
   key id: Int,
   silvering: Silvering,
-  slip: F64,  // In degrees a second, and negative for counterclockwise.
+  slip: Slip,
   angle: F64 = racked_angle,
   hook: Vector? = none,  // Where it hangs, unless it's in the rack.
   mark: Vector? = none,  // Where it was last aimed.
@@ -49,6 +52,12 @@ pub fn Glass.slot(self) -> Vector {
 pub fn Glass.hang(edit self, spot: Vector) { (@hook, @mark) = (spot, none) }
 pub fn Glass.turn(edit self, degrees: F64) { (@angle, @mark) = (@angle + degrees, none) }
 pub fn Glass.stow(edit self) { (@hook, @mark, @angle) = (none, none, racked_angle) }
+
+// Whether `now` is `was` after some time: turned at its own rate if it hangs, and otherwise the same.
+pub spec fn has_slipped(now: Glass, was: Glass, milliseconds: Int) -> Bool {
+  turned = was.angle + was.slip * F64(milliseconds) / 1000.0
+  identical(now, if was.hook is none { was } else { Glass { ..was, angle: turned } })
+}
 
 pub fn Glass.slip_for(edit self, milliseconds: Int) {
   if @is_hung() { @angle += @slip * F64(milliseconds) / 1000.0 }
