@@ -23,7 +23,7 @@ A vault's number seeds its alcoves, readers and slipping, so `/?vault=7` is the 
 
 The proofs hold for any arrangement of glass, for calls that return.
 
-**A split beam never carries more light than it had.** It's proved that the two parts of a split add up to the whole, that no ray is brighter than one that it came from, and that the six globes together get no more than the sun gives. Light is counted in whole hundredths of a candle, so rounding adds none. A ray is dropped at a glass after 16 bounces, or once it's under a fifth of a candle.
+**A split beam never carries more light than it had.** It's proved that the two parts of a split add up to the whole, that no ray is brighter than one that it came from, and that the six globes together get no more than the sun gives. Light is counted in whole hundredths of a candle, so rounding adds none. A ray is dropped at a glass after 16 bounces, or once it's under a fifth of a candle. So two glasses in exactly the same place swallow a beam, until they slip apart.
 
 **The traced rays alone decide who can read.** It's proved that in each step of the day, a reader gains reading time just when they're seated and the rays on their own globe add up to what they need.
 

@@ -125,6 +125,32 @@ test "wherever glass is hung, a beam that's aimed at a walker never goes through
   }
 }
 
+test "a pane that lies flush with the top of the pier lets no light into it" {
+  var day = Day(each(12, 30, 40, 52))
+  top = day.vault.pier_top
+  grips.carry(edit day, 4, top + point(32.0, 0.0))
+  day.glasses[4].turn(45.0)
+  aiming.aim(edit day, 0, top + point(10.0, 0.0))
+  over_pier = day.legs().filter(leg => leg.ray.from.distance_to(top) < 28.0)
+  expect not over_pier.is_empty()
+  for leg in over_pier { expect leg.to().y < top.y + 0.001 }
+}
+
+test "no light gets through a mirror that has another glass in just the same place" {
+  var day = Day(1)
+  day.glasses[0].stow()
+  degrees = 5.0 * F64(each(0..10))
+  for id in [1, each(2, 5)] {
+    grips.carry(edit day, id, point(566.0, 320.0))
+    day.glasses[id].turn(degrees)
+  }
+
+  sunny_side = geometry.direction(day.glasses[1].angle + 90.0)
+  for leg in day.legs() {
+    expect sunny_side.dot(leg.to() - point(566.0, 320.0)) > -0.001
+  }
+}
+
 // Sends the whole beam to one alcove, by way of three mirrors.
 fn relay_to(edit day: Day, alcove: masonry.Alcove) {
   middle_ray = sun.beam(day.time)[5]

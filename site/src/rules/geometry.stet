@@ -44,13 +44,17 @@ pub fn Shape.distance_along(self, start: Vector, heading: Vector) -> F64? {
   }
 }
 
+// A line that starts on an edge meets it, even if rounding has put its start this far beyond.
+// Otherwise, light could get through whatever a glass lies flush with.
+const touching = 1e-9
+
 // Each end is judged by itself to be left or right of the line. Two edges that share a corner
 // then agree about it, so rounding can't open a crack between them.
 fn distance_to_edge(from: Vector, to: Vector, heading: Vector) -> F64? {
   (from_side, to_side) = (heading.cross(from), heading.cross(to))
   if (from_side < 0.0) == (to_side < 0.0) { return none }
   distance = from.cross(to) / (to_side - from_side)
-  if distance >= 0.0 { distance } else { none }
+  if distance >= -touching { max(distance, 0.0) } else { none }
 }
 
 fn distance_to_disc(center: Vector, radius: F64, heading: Vector) -> F64? {

@@ -13,6 +13,12 @@ test "a line misses an edge that's behind it, beside it or parallel to it" {
   expect Shape.edge(point(1.0, 1.0), point(4.0, 1.0)).distance_along(origin, right) is none
 }
 
+test "a line meets an edge that it starts on, whichever way its start was rounded" {
+  edge = Shape.edge(point(0.0, -1.0), point(0.0, 1.0))
+  expect edge.distance_along(point(each(0.0, 1e-12), 0.0), right) == 0.0
+  expect edge.distance_along(point(1e-6, 0.0), right) is none
+}
+
 test "a line meets the near side of a disc, and can't leave one that it starts in" {
   expect Shape.disc(point(10.0, 3.0), 5.0).distance_along(origin, right) == 6.0
   expect Shape.disc(point(10.0, 6.0), 5.0).distance_along(origin, right) is none

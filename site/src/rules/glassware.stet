@@ -53,7 +53,8 @@ pub fn Glass.hang(edit self, spot: Vector) { (@hook, @mark) = (spot, none) }
 pub fn Glass.turn(edit self, degrees: F64) { (@angle, @mark) = (@angle + degrees, none) }
 pub fn Glass.stow(edit self) { (@hook, @mark, @angle) = (none, none, racked_angle) }
 
-// Whether `now` is `was` after some time: turned at its own rate if it hangs, and otherwise the same.
+// Whether `now` is `was` after some time: turned at its own rate if it hangs, and otherwise the
+// same.
 pub spec fn has_slipped(now: Glass, was: Glass, milliseconds: Int) -> Bool {
   turned = was.angle + was.slip * F64(milliseconds) / 1000.0
   identical(now, if was.hook is none { was } else { Glass { ..was, angle: turned } })
