@@ -35,7 +35,7 @@ pub fn Day.legs(self) -> List<Leg> {
   claim every leg in result {
     every reader in @readers {
       every shape in reader.body(@time) {
-        not optics.is_nearer(Obstacle { shape, surface: :body }, leg.ray, leg.length)
+        not optics.crosses(leg, shape)
       }
     }
   }

@@ -17,13 +17,15 @@ pub type Surface = stone | body | sky | globe(alcove: Int) | glass(id: Int, silv
 pub data Obstacle { shape: Shape, surface: Surface }
 
 // `leaving` is the glass that the ray starts from, and `sender` is the last one that turned it.
-// They differ once it has gone straight through a pane.
+// They differ once it has gone straight through a pane. `bounces` counts every glass that it has
+// met.
 pub data Ray {
   from: Vector,
   heading: Vector,
   light: Light,
   leaving: Int? = none,
   sender: Int? = none,
+  bounces: Size = 0,
 }
 
 // A ray, traced as far as the first thing in its way.
@@ -52,34 +54,69 @@ fn split(light: Light, silvering: Silvering) -> (Light, Light) {
   }
 }
 
-// Whether the leg ends no later than any wall, body or globe that's in its line.
+// Whether the leg ends no later than anything in its line, apart from the glass that it starts on.
 pub spec fn is_unobstructed(leg: Leg, scene: [Obstacle]) -> Bool {
   every obstacle in scene {
-    obstacle.surface is :glass(_, _) or not is_nearer(obstacle, leg.ray, leg.length)
+    (obstacle.surface is :glass(id, _) and leg.ray.leaving == id)
+      or not crosses(leg, obstacle.shape)
   }
 }
 
-pub spec fn is_nearer(obstacle: Obstacle, ray: Ray, length: F64) -> Bool {
-  obstacle.shape.distance_along(ray.from, ray.heading) is some(distance) and distance < length
+pub spec fn crosses(leg: Leg, shape: Shape) -> Bool {
+  shape.distance_along(leg.ray.from, leg.ray.heading) is some(distance) and distance < leg.length
 }
 
-// Whether the leg really reaches the thing that it's said to end on.
+// Whether the leg really reaches the thing that it's said to end on, or else leaves the picture.
 pub spec fn meets_its_end(leg: Leg, scene: [Obstacle]) -> Bool {
-  leg.end == :sky or any obstacle in scene {
-    obstacle.surface == leg.end
-      and identical(obstacle.shape.distance_along(leg.ray.from, leg.ray.heading), some(leg.length))
+  (leg.end == :sky and leg.length >= 2000.0) or any obstacle in scene { ends_on(leg, obstacle) }
+}
+
+spec fn ends_on(leg: Leg, obstacle: Obstacle) -> Bool {
+  obstacle.surface == leg.end
+    and identical(obstacle.shape.distance_along(leg.ray.from, leg.ray.heading), some(leg.length))
+}
+
+// Whether `ray` starts where `before` struck a glass, and is either its reflection, or the half
+// that goes straight on through a pane.
+spec fn carries_on(ray: Ray, before: Leg, glass: Obstacle) -> Bool {
+  :glass(id, silvering) = glass.surface else return false
+  (had, from) = (before.ray, before.to())
+  is_reflected = identical(ray.heading, had.heading.reflected(glass.shape.normal_at(from)))
+    and ray.light == (if silvering == :mirror { had.light } else { had.light / 2 })
+  is_passed = silvering == :pane
+    and identical(ray.heading, had.heading)
+    and ray.light == had.light - had.light / 2
+  ends_on(before, glass)
+    and identical(ray.from, from)
+    and ray.leaving == id
+    and ray.bounces == had.bounces + 1
+    and (is_reflected or is_passed)
+}
+
+pub spec fn is_relayed(ray: Ray, legs: [Leg], scene: [Obstacle]) -> Bool {
+  any before in legs {
+    any glass in scene { carries_on(ray, before, glass) }
   }
 }
 
-// Whether `leg` starts just where `before` struck a glass.
-spec fn carries_on(leg: Leg, before: Leg) -> Bool {
-  before.end is :glass(_, _) and identical(leg.ray.from, before.to())
+// The light that may be given up at the end of a leg. The limits are written out as README.md gives
+// them, so that a slip in the tracer's constants can't move them.
+pub spec fn dropped(leg: Leg) -> Int {
+  is_spent = leg.ray.bounces >= 16 or 5 * leg.ray.light < candle
+  if leg.end is :glass(_, _) and is_spent { leg.ray.light } else { 0 }
 }
 
 // Returns the ray's leg, and the shape that it ends on.
 fn cast(ray: Ray, scene: [Obstacle]) -> (Leg, Shape?) {
   claim identical(result.0.ray, ray)
   claim is_unobstructed(result.0, scene) and meets_its_end(result.0, scene)
+  claim if result.1 is some(shape) {
+    any obstacle in scene {
+      identical(obstacle.shape, shape) and ends_on(result.0, obstacle)
+    }
+  } else {
+    result.0.end == :sky
+  }
 
   var length = horizon, end = Surface.sky
   var struck: Shape? = none
@@ -96,8 +133,9 @@ fn cast(ray: Ray, scene: [Obstacle]) -> (Leg, Shape?) {
 
 // Returns the ray's own leg, and then every leg that comes of it. Each branch is followed by this
 // same function, so its claims hold at every split.
-fn follow(ray: Ray, scene: [Obstacle], bounces_left: Size) -> List<Leg> {
+fn follow(ray: Ray, scene: [Obstacle]) -> List<Leg> {
   claim result.sum(leg => leg.landed()) <= ray.light
+  claim result.sum(leg => leg.landed()) + result.sum(leg => dropped(leg)) == ray.light
   claim every leg in result { leg.ray.light <= ray.light }
   claim every leg in result { is_unobstructed(leg, scene) and meets_its_end(leg, scene) }
 
@@ -105,36 +143,33 @@ fn follow(ray: Ray, scene: [Obstacle], bounces_left: Size) -> List<Leg> {
   claim result.size >= 1 and identical(result[0].ray, ray)
   claim result[0].end is :glass(_, _) or result.size == 1
   claim every leg in result {
-    identical(leg.ray, ray) or any before in result { carries_on(leg, before) }
+    identical(leg.ray, ray) or is_relayed(leg.ray, result, scene)
   }
 
   (leg, struck) = cast(ray, scene)
   (:glass(id, silvering), some(shape)) = (leg.end, struck) else return [leg]
-  if bounces_left == 0 or ray.light < faintest { return [leg] }
+  if ray.bounces >= most_bounces or ray.light < faintest { return [leg] }
 
   (reflected, passed) = split(ray.light, silvering)
-  from = leg.to()
-  heading = ray.heading.reflected(shape.normal_at(from))
-  turned = Ray { from, heading, light: reflected, leaving: id, sender: id }
+  onward = Ray { ..ray, from: leg.to(), light: passed, leaving: id, bounces: ray.bounces + 1 }
+  heading = ray.heading.reflected(shape.normal_at(onward.from))
   var legs: List<Leg> = [leg]
-  legs += follow(turned, scene, bounces_left - 1)
-  if passed > 0 {
-    legs += follow(Ray { ..ray, from, light: passed, leaving: id }, scene, bounces_left - 1)
-  }
-
+  legs += follow(Ray { ..onward, heading, light: reflected, sender: id }, scene)
+  if passed > 0 { legs += follow(onward, scene) }
   legs
 }
 
 pub fn trace_rays(rays: [Ray], scene: [Obstacle]) -> List<Leg> {
   claim result.sum(leg => leg.landed()) <= rays.sum(ray => ray.light)
+  claim result.sum(leg => leg.landed()) + result.sum(leg => dropped(leg))
+    == rays.sum(ray => ray.light)
   claim every leg in result { is_unobstructed(leg, scene) and meets_its_end(leg, scene) }
   claim every leg in result {
-    (any ray in rays { identical(leg.ray, ray) })
-      or any before in result { carries_on(leg, before) }
+    (any ray in rays { identical(leg.ray, ray) }) or is_relayed(leg.ray, result, scene)
   }
 
   var legs = List<Leg>()
-  for ray in rays { legs += follow(ray, scene, most_bounces) }
+  for ray in rays { legs += follow(ray, scene) }
   legs
 }
 

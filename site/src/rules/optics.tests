@@ -43,6 +43,12 @@ test "light that's caught between two mirrors is given up" {
   expect legs.size == 17 and legs.sum(leg => leg.landed()) == 0
 }
 
+test "a glass passes on a fifth of a candle, and nothing fainter" {
+  glass = slanted(0, each(Silvering.mirror, Silvering.pane), 20.0)
+  landed = [19, 20].map(light => trace_rays([rightward(light)], [glass]).sum(leg => leg.landed()))
+  expect landed == [0, 20]
+}
+
 test "among any glass in a closed room, light stays inside and never jumps" (
   pieces: List<(i8, u8, Silvering)>,
 ) {
