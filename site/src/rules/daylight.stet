@@ -28,20 +28,53 @@ fn Day.bodies(self) -> List<Obstacle> {
   @readers.flat_map(reader => reader.body(@time)).map(shape => Obstacle { shape, surface: :body })
 }
 
+// Whether this is part of the vault, of a reader or of a hung glass. Nothing else stops light.
+spec fn is_solid(obstacle: Obstacle, day: Day) -> Bool {
+  (any built in day.vault.obstacles() { identical(obstacle, built) })
+    or (any glass in day.glasses { identical(some(obstacle), glass.obstacle()) })
+    or any reader in day.readers {
+      any shape in reader.body(day.time) { identical(obstacle, Obstacle { shape, surface: :body }) }
+    }
+}
+
+// Everything that light can meet at this moment.
+fn Day.scene(self) -> List<Obstacle> {
+  claim every obstacle in result { is_solid(obstacle, self) }
+
+  @vault.obstacles() + @bodies() + @glasses.filter_map(glass => glass.obstacle())
+}
+
 // Every ray of light in the vault at this moment.
 pub fn Day.legs(self) -> List<Leg> {
+  // No light is made, and none vanishes unless it's too faint or has bounced too often.
   claim result.sum(leg => leg.landed()) <= sun.candles(@time) * candle
+  claim result.sum(leg => leg.landed()) + result.sum(leg => optics.dropped(leg))
+    == sun.candles(@time) * candle
+
+  // No ray goes through stone, a globe, a reader or a glass.
   claim every leg in result { optics.is_unobstructed(leg, @vault.obstacles()) }
   claim every leg in result {
     every reader in @readers {
-      every shape in reader.body(@time) {
-        not optics.crosses(leg, shape)
+      every shape in reader.body(@time) { not optics.crosses(leg, shape) }
+    }
+  }
+
+  claim every leg in result {
+    every glass in @glasses {
+      if glass.obstacle() is some(hung) and leg.ray.leaving != glass.id {
+        not optics.crosses(leg, hung.shape)
       }
     }
   }
 
-  scene = @vault.obstacles() + @bodies() + @glasses.filter_map(glass => glass.obstacle())
-  optics.trace_rays(sun.beam(@time), scene)
+  // No ray stops or starts in thin air.
+  claim every leg in result { optics.meets_its_end(leg, @scene()) }
+  claim every leg in result {
+    (any ray in sun.beam(@time) { identical(leg.ray, ray) })
+      or optics.is_relayed(leg.ray, result, @scene())
+  }
+
+  optics.trace_rays(sun.beam(@time), @scene())
 }
 
 // However the glass is set, the six globes together get no more than the sun gives.

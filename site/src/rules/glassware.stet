@@ -65,6 +65,9 @@ pub fn Glass.slip_for(edit self, milliseconds: Int) {
 }
 
 pub fn Glass.obstacle(self) -> Obstacle? {
+  claim (result is none) == (@hook is none)
+  claim if result is some(hung) { hung.surface == :glass(@id, @silvering) }
+
   (center, half) = (try @hook, direction(@angle) * half_length)
   Obstacle { shape: :edge(center - half, center + half), surface: :glass(@id, @silvering) }
 }

@@ -97,8 +97,18 @@ pub fn Vault.pier(self) -> List<Vector> {
     + profile.reversed().map(((out, y)) => point(x - out, y))
 }
 
+spec fn is_globe_of(built: Obstacle, alcove: Alcove) -> Bool {
+  built.surface == :globe(alcove.id)
+    and identical(built.shape, Shape.disc(alcove.globe(), globe_radius))
+}
+
 // Everything that's built into the vault and stops light.
 pub fn Vault.obstacles(self) -> List<Obstacle> {
+  claim every alcove in @alcoves { any built in result { is_globe_of(built, alcove) } }
+  claim every built in result {
+    built.surface == :stone or any alcove in @alcoves { is_globe_of(built, alcove) }
+  }
+
   var walls = edges_around(@hollow())
   _ = walls.pop()  // This opens the top of the shaft.
   stone = (walls + edges_around(@pier())).map(shape => Obstacle { shape, surface: :stone })

@@ -176,6 +176,7 @@ pub fn trace_rays(rays: [Ray], scene: [Obstacle]) -> List<Leg> {
 // The light that falls on an alcove's globe.
 pub fn light_on(legs: [Leg], alcove: Int) -> Int {
   claim if legs.all(leg => leg.end != :globe(alcove)) { result == 0 }
+  claim result == legs.filter(leg => leg.end == :globe(alcove)).sum(leg => leg.ray.light)
 
   legs.sum(leg => if leg.end == :globe(alcove) { leg.ray.light } else { 0 })
 }

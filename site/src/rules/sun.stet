@@ -27,6 +27,7 @@ pub fn candles(time: Time) -> Size { 60 + (70.0 * altitude(time)).round().to_int
 
 pub fn beam(time: Time) -> List<Ray> {
   claim result.sum(ray => ray.light) == candles(time) * candle
+  claim every ray in result { ray.leaving is none and ray.bounces == 0 }
 
   heading = direction(90.0 + widest_lean * (2.0 * progress(time) - 1.0))
   light = candles(time) * candle / ray_count
