@@ -33,12 +33,21 @@ pub live dawn_tip: advice.Tip? = if @phase == :dawn {
 // Whether the glass can be moved.
 pub live is_open = @phase is :dawn | :running
 
+// Other files change the day through here, and only what they do to its glass is kept.
 pub fn rearrange(change: fn(edit Day)) {
-  if @is_open { change(edit @day) }
+  claim identical((@day.time, @day.vault, @day.readers), old (@day.time, @day.vault, @day.readers))
+  claim if old @phase is :paused | :dusk { identical(@day, old @day) }
+
+  if not @is_open { return }
+  var changed = copy @day
+  change(edit changed)
+  @day.glasses = changed.glasses
 }
 
 // The day begins by itself once everyone who came at dawn can read.
 pub fn begin_if_ready() {
+  claim identical(@day, old @day)
+
   if @phase == :dawn and @all_desks.all(desk => desk.status() is :vacant | :reading) { run() }
 }
 
@@ -54,21 +63,34 @@ task follow_address {
 }
 
 pub fn run() {
+  claim identical(@day, old @day)
+
   if @phase is :dawn | :paused { @phase = :running }
 }
 
 pub fn pause() {
+  claim identical(@day, old @day)
+
   if @phase == :running { @phase = :paused }
 }
 
 pub fn toggle_pause() {
+  claim identical(@day, old @day)
+
   if @phase == :running { pause() } else { run() }
 }
 
-fn step(milliseconds: Size) {
-  (already_finished, start, shining) = (@tally.size, @day.time, @legs)
+fn pass_time(milliseconds: Size) {
+  claim daylight.keeps_progress(@day.readers, old @day.readers)
+
+  (start, shining) = (@day.time, @legs)
   @day.advance(milliseconds)
   @exposure.record(shining, start, @day.time)
+}
+
+fn step(milliseconds: Size) {
+  already_finished = @tally.size
+  pass_time(milliseconds)
   for place, reader in @tally {
     if place < already_finished { continue }
     toasts.show("{reader.ticket.name} finished {reader.ticket.book.title}.", duration: 3s)

@@ -1,6 +1,7 @@
 // The keeper's hand: where the pointer is, and what it's holding.
 import ./game
 import ./keys
+import ./rules/daylight { only_glass_moved }
 import ./rules/geometry { Vector, point }
 import ./rules/grips { Grip }
 import ./rules/masonry
@@ -37,6 +38,8 @@ fn is_other_pointer(event: PointerEvent) -> Bool {
 }
 
 pub fn press(event: PointerEvent) {
+  claim identical(game.day, old game.day)
+
   if event.button != 0 or is_other_pointer(event) { return }
   keys.put_down()
   @pointer = locate(event)
@@ -44,6 +47,8 @@ pub fn press(event: PointerEvent) {
 }
 
 pub fn move(event: PointerEvent) {
+  claim only_glass_moved(game.day, old game.day)
+
   if is_other_pointer(event) { return }
   at = locate(event)
   @pointer = at
@@ -52,6 +57,8 @@ pub fn move(event: PointerEvent) {
 }
 
 pub fn release(event: PointerEvent) {
+  claim identical(game.day, old game.day)
+
   if is_other_pointer(event) { return }
   if @is_holding { game.begin_if_ready() }
   @hold = none

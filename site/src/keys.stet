@@ -2,6 +2,7 @@
 import widgets/shortcuts { Command }
 import ./game
 import ./help
+import ./rules/daylight { only_glass_moved }
 import ./rules/geometry { point }
 import ./rules/glassware { glass_count }
 import ./rules/grips
@@ -51,11 +52,19 @@ fn commands() -> List<Command<Move>> {
 }
 
 pub fn press(event: KeyEvent) {
-  match @listener.press(event, commands()) else return {
-    :pause => if not event.repeat { game.toggle_pause() }
+  claim game.start_over never called
+
+  if @listener.press(event, commands()) is some(move) { obey(move, event.repeat) }
+}
+
+fn obey(move: Move, is_repeat: Bool) {
+  claim only_glass_moved(game.day, old game.day)
+
+  match move {
+    :pause => if not is_repeat { game.toggle_pause() }
     :help => help.open()
     :pick(id) => pick(id)
-    move => adjust(move)
+    else => adjust(move)
   }
 }
 

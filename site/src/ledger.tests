@@ -30,6 +30,38 @@ test "pages turn ten a second, and are kept when the light goes" {
   expect card(tab, 1)[2..] == ["100 of 220 pages", "Reading by 36 candles"]
 }
 
+test "pages outlast the keys and every kind of pause, and none turn in one" {
+  tab = open_vault()
+  light_both(tab)
+  wait(2.05s)
+  interruption = each("button", "key", "help", "hidden tab", "question")
+  match interruption {
+    "button" => tab.click("Pause")
+    "key" => tab.press("p")
+    "help" => {
+      tab.click("How to play")
+      tab.click("Back to the vault")
+    }
+    "hidden tab" => {
+      tab.hide()
+      tab.show()
+    }
+    else => {
+      tab.click("Next vault")
+      tab.click("Stay")
+    }
+  }
+
+  rays = tab.attribute(css(":nth-child(2 of .rays)"), "d")
+  wait(5s)
+  expect tab.attribute(css(":nth-child(2 of .rays)"), "d") == rays
+  tab.click("Carry on")
+  for key in ["1", "left", "a", "x", "5", "x"] { tab.press(key) }
+  wait(2s)
+  expect card(tab, 0)[2..] == ["20 of 224 pages", "Needs 15 candles"]
+  expect card(tab, 1)[2..] == ["20 of 220 pages", "Needs 15 candles"]
+}
+
 test "a finished book is announced and shelved, once" {
   set_time_limit(2m)
   tab = open_vault()

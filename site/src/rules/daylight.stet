@@ -14,6 +14,24 @@ pub type Day {
   pub readonly readers: List<Reader>,
   pub glasses: List<Glass>,
 }
+  claim every method { keeps_progress(@readers, old @readers) }
+
+// Whether everyone still has their book and all the pages that they'd read, and no book has been
+// finished a second time.
+pub spec fn keeps_progress(now: [Reader], was: [Reader]) -> Bool {
+  now.size == was.size and every i, reader in was {
+    identical(now[i].ticket, reader.ticket)
+      and now[i].pages_read() >= reader.pages_read()
+      and (not reader.has_finished() or now[i].visit == reader.visit)
+  }
+}
+
+// Whether the two differ in nothing but where the glass is, and how it's aimed.
+pub spec fn only_glass_moved(now: Day, was: Day) -> Bool {
+  identical((now.time, now.vault, now.readers), (was.time, was.vault, was.readers))
+    and now.glasses.size == was.glasses.size
+    and every i, glass in was.glasses { glassware.is_same_piece(now.glasses[i], glass) }
+}
 
 pub fn Day.new(seed: Int) -> Day {
   var rng = random.new(seed)
@@ -113,6 +131,7 @@ fn Day.is_next_in_line(self, index: Int) -> Bool {
 // Lets some milliseconds pass, under the light as it is now.
 pub fn Day.advance(edit self, milliseconds: Size) {
   claim @time == min(old @time + milliseconds, sun.dusk)
+  claim identical(@vault, old @vault)
   claim @readers.size == old @readers.size
   claim every i, was in old @readers { identical(@readers[i].ticket, was.ticket) }
 

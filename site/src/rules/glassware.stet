@@ -23,6 +23,10 @@ pub data Glass {
   mark: Vector? = none,  // Where it was last aimed.
 }
 
+pub spec fn is_same_piece(now: Glass, was: Glass) -> Bool {
+  now.id == was.id and now.silvering == was.silvering and identical(now.slip, was.slip)
+}
+
 // The first mirror is already under the shaft, and throws the dawn just above an alcove.
 pub fn full_set(edit rng: Rng) -> List<Glass> {
   var glasses = List<Glass>()

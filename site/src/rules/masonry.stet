@@ -104,7 +104,10 @@ spec fn is_globe_of(built: Obstacle, alcove: Alcove) -> Bool {
 
 // Everything that's built into the vault and stops light.
 pub fn Vault.obstacles(self) -> List<Obstacle> {
-  claim every alcove in @alcoves { any built in result { is_globe_of(built, alcove) } }
+  claim every alcove in @alcoves {
+    any built in result { is_globe_of(built, alcove) }
+  }
+
   claim every built in result {
     built.surface == :stone or any alcove in @alcoves { is_globe_of(built, alcove) }
   }
