@@ -28,6 +28,23 @@ test "light never enters the rock, and leaves only by the shaft" (seed: u16, x: 
   }
 }
 
+test "every edge of the walls and the pier stops light, but the top of the shaft doesn't" (
+  seed: u8,
+) {
+  vault = carved(seed)
+  obstacles = vault.obstacles()
+  for corners in [vault.hollow(), vault.pier()] {
+    for i, from in corners {
+      to = corners[(i + 1) % corners.size]
+      heading = direction((to - from).degrees() + 90.0)
+      ray = Ray { from: (from + to) / 2.0 - heading, heading, light: 1 }
+      leg = trace_rays([ray], obstacles)[0]
+      is_shaft = from.y == ground and to.y == ground
+      expect (leg.end == :stone and (leg.length - 1.0).abs() < 1e-6) != is_shaft
+    }
+  }
+}
+
 test "glass can hang in the hall, but not in an alcove, the shaft or the stone" {
   vault = carved(1)
   expect vault.is_open(point(500.0, 300.0))
