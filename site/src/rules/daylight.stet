@@ -14,6 +14,12 @@ pub type Day {
   pub readonly readers: List<Reader>,
   pub glasses: List<Glass>,
 }
+  // No two readers have the same book, so counting readers counts books.
+  claim every later in 0..@readers.size {
+    every earlier in 0..later {
+      @readers[earlier].ticket.book.title != @readers[later].ticket.book.title
+    }
+  }
   claim every method { keeps_progress(@readers, old @readers) }
 
 // Whether everyone still has their book and all the pages that they'd read, and no book has been
@@ -34,6 +40,11 @@ pub spec fn only_glass_moved(now: Day, was: Day) -> Bool {
 }
 
 pub fn Day.new(seed: Int) -> Day {
+  claim result.time == 0 and every reader in result.readers { reader.time_read == 0 }
+
+  // A ray tells the glass that it's leaving by its id, so no two may share one.
+  claim every i, glass in result.glasses { glass.id == i }
+
   var rng = random.new(seed)
   vault = masonry.carve(edit rng)
   readers = roster.tickets(edit rng, vault).map(ticket => Reader(ticket))
@@ -150,6 +161,13 @@ pub fn Day.advance(edit self, milliseconds: Size) {
   claim every i, was in old @readers { @readers[i].pages_read() >= was.pages_read() }
   claim every i, was in old @readers {
     if was.has_finished() { @readers[i].visit == was.visit }
+  }
+
+  // Nobody leaves their seat with a book unfinished.
+  claim every i, was in old @readers {
+    if was.visit == :seated {
+      @readers[i].visit == :seated or @readers[i].visit == :finished(@time)
+    }
   }
 
   // Every mirror and pane slips.

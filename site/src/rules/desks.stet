@@ -8,6 +8,17 @@ pub type Status = vacant | arriving | dark | dim | reading
 pub data Desk { key id: Int, alcove: Alcove, reader: Reader?, light: Int }
 
 pub fn survey(day: Day, legs: [Leg]) -> List<Desk> {
+  claim result.size == day.vault.alcoves.size
+  claim every i, alcove in day.vault.alcoves {
+    identical(result[i].alcove, alcove) and result[i].light == light_on(legs, alcove.id)
+  }
+
+  claim every desk in result {
+    if desk.reader is some(reader) {
+      reader.ticket.alcove.id == desk.alcove.id and reader.visit is :arriving(_) | :seated
+    }
+  }
+
   day.vault.alcoves.map(alcove => {
     Desk {
       id: alcove.id,

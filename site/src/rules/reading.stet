@@ -40,7 +40,12 @@ pub fn Reader.new(ticket: Ticket) -> Reader {
   Reader { ticket, visit: if ticket.due == 0 { :seated } else { :expected }, time_read: 0 }
 }
 
-pub fn Reader.pages_read(self) -> Int { @time_read / page_time }
+pub fn Reader.pages_read(self) -> Int {
+  claim 100 * result <= @time_read < 100 * (result + 1)
+
+  @time_read / page_time
+}
+
 pub fn Reader.pages_left(self) -> Int { @ticket.book.pages - @pages_read() }
 pub fn Reader.has_finished(self) -> Bool { @visit is :finished(_) }
 
@@ -66,6 +71,13 @@ pub fn Reader.after(self, elapsed: Size, now: Time, light: Int, is_alcove_free: 
   }
 
   claim if @has_finished() { result.visit == @visit }
+
+  // Nobody gives up, and nobody comes in while their alcove is taken.
+  claim if @visit == :seated { result.visit == :seated or result.visit == :finished(now) }
+  claim if @visit is :arriving(_) { result.visit == @visit or result.visit == :seated }
+  claim if @visit == :expected {
+    result.visit == if is_alcove_free and now >= @ticket.due { :arriving(now) } else { :expected }
+  }
 
   match @visit {
     :expected if is_alcove_free and now >= @ticket.due => Reader { ..self, visit: :arriving(now) }

@@ -28,10 +28,25 @@ const titles: List<Text> = [
 
 // Every alcove gets three readers, and the later ones may need more light.
 pub fn tickets(edit rng: Rng, vault: Vault) -> List<Ticket> {
+  claim every later in 0..result.size {
+    every earlier in 0..later { result[earlier].book.title != result[later].book.title }
+  }
+
   chosen_names = rng.sample(names, reader_count)
   chosen_titles = rng.sample(titles, reader_count)
+  prove every later in 0..titles.size {
+    every earlier in 0..later { titles[earlier] != titles[later] }
+  }
+
+  prove every later in 0..chosen_titles.size {
+    every earlier in 0..later { chosen_titles[earlier] != chosen_titles[later] }
+  }
+
   var issued = List<Ticket>()
   for i, alcove in seating(edit rng) {
+    invariant issued.size == i and i <= chosen_titles.size
+    invariant every at, ticket in issued { ticket.book.title == chosen_titles[at] }
+
     is_early = i < early_readers
     issued.push(Ticket {
       name: chosen_names[i],
