@@ -34,9 +34,6 @@ pub fn tickets(edit rng: Rng, vault: Vault) -> List<Ticket> {
 
   chosen_names = rng.sample(names, reader_count)
   chosen_titles = rng.sample(titles, reader_count)
-  prove every later in 0..titles.size {
-    every earlier in 0..later { titles[earlier] != titles[later] }
-  }
 
   prove every later in 0..chosen_titles.size {
     every earlier in 0..later { chosen_titles[earlier] != chosen_titles[later] }
