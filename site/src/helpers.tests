@@ -39,6 +39,12 @@ pub fn drag(tab: BrowserTab, from: Vector, to: Vector) {
   tab.pointer_up()
 }
 
+pub fn press_all(tab: BrowserTab, presses: [(Str, Int)]) {
+  for (key, times) in presses {
+    for _ in 0..times { tab.press(key) }
+  }
+}
+
 // Lights Wim with the mirror, and Quill with a pane in the sunbeam above it. That begins the day.
 pub fn light_both(tab: BrowserTab) {
   drag(tab, dawn_beam, wims_globe)

@@ -1,13 +1,7 @@
-import test_tabs { BrowserTab, css, wait }
-import ./helpers { first_mirror, open_vault, position }
+import test_tabs { css, wait }
+import ./helpers { first_mirror, open_vault, position, press_all }
 
 with test_tabs
-
-fn press_all(tab: BrowserTab, presses: [(Str, Int)]) {
-  for (key, times) in presses {
-    for _ in 0..times { tab.press(key) }
-  }
-}
 
 test "the keys alone can light both readers, and so begin the day" {
   tab = open_vault()
