@@ -42,6 +42,14 @@ test "no daylight is lost while the tab is hidden" {
   expect tab.texts(css(".clock")) == ["6:00 am"] and tab.is_visible("Resume")
 }
 
+test "a browser that stalls loses only a quarter of a second of daylight to each frame" {
+  tab = open_vault()
+  tab.set_frame_rate(1)
+  tab.click("Begin")
+  wait(20s)
+  expect tab.texts(css(".clock")) == ["6:20 am"]
+}
+
 test "two readers are seated at dawn, and a third walks in" {
   tab = open_vault()
   expect tab.texts(css(".plaque")) == ["Needs 15 candles", "Needs 15 candles"]

@@ -36,3 +36,14 @@ test "leaving in the middle of the day asks first, and the sun waits for the ans
   wait(5s)
   expect tab.is_visible("Vault 2") and tab.is_visible("6:00 am") and tab.is_visible("Begin")
 }
+
+test "a day's tally leaves another vault's best as it was" {
+  set_time_limit(3m)
+  tab = open_vault()
+  tab.store(:local, "records", `[{"vault":2,"books":7}]`)
+  for key in ["1", "x", "p"] { tab.press(key) }
+  wait(181s)
+  expect tab.is_visible("Best: 0 books")
+  tab.click("Next vault")
+  expect tab.is_visible("Best: 7 books")
+}

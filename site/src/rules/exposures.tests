@@ -35,3 +35,10 @@ test "the rays take turns to leave a streak, whatever the frame rate" {
   for start in 0..2000 by step { exposure.record(legs, start, start + step) }
   expect exposure.streaks.map(streak => streak.to) == List.filled_by(5, i => point(F64(i), 9.0))
 }
+
+test "of a ray with very many legs, the picture keeps the brightest" {
+  relayed = List.filled_by(30, i => leg(0.0, i + 1, :stone, leaving: 0))
+  var exposure = Exposure()
+  exposure.record([leg(0.0, 600, :glass(0, :pane))] + relayed, 0, 400)
+  expect exposure.streaks.map(streak => streak.light) == [600] + List.filled_by(23, i => 30 - i)
+}
