@@ -21,19 +21,23 @@ A vault's number seeds its alcoves, readers and slipping, so `/?vault=7` is the 
 
 ## The rules, and what's proved
 
-The proofs hold for any arrangement of glass, for calls that return.
+The proofs hold for any arrangement of glass, for calls that return. Those about light cover `Day.legs`, the rays that the readers and the page use.
 
-**A split beam never carries more light than it had.** It's proved that the two parts of a split add up to the whole, that no ray is brighter than one that it came from, and that the six globes together get no more than the sun gives. Light is counted in whole hundredths of a candle, so rounding adds none. A ray is dropped at a glass after 16 bounces, or once it's under a fifth of a candle. So two glasses in exactly the same place swallow a beam, until they slip apart.
+**A split beam never carries more light than it had.** It's proved that every ray is either the sun's, or starts where another struck glass: reflected with all of its light by a mirror, or reflected or let straight through with half of it by a pane. The six globes together get no more than the sun gives. Light is counted in whole hundredths of a candle, so rounding adds none.
 
-**The traced rays alone decide who can read.** It's proved that in each step of the day, a reader gains reading time just when they're seated and the rays on their own globe add up to what they need.
+**Light doesn't vanish.** A ray is dropped at a glass once it's under a fifth of a candle, or after 16 bounces, and going through a pane counts as one. It's proved that all the rest of the sun's light lands on something or leaves the picture. Two glasses in exactly the same place trap a beam until it's dropped, so they swallow it until they slip apart.
 
-**Any wall or body stops a ray.** It's proved that no ray goes past the distance at which it meets a wall, a globe or a reader, that it does meet whatever it's said to end on, and that every ray but the sun's starts where another struck glass. Working out that distance and the angle of a bounce is floating-point geometry, which is only tested. So are the outlines of the walls and the bodies.
+**Any wall or body stops a ray.** It's proved that no ray goes past the distance at which it meets a wall, a globe, a reader, or any hung glass but the one that it starts on, and that it does meet whatever it's said to end on. Working out that distance and the angle of a bounce is floating-point geometry, which is only tested. So are the outlines of the walls, the bodies and the glass, and that no light leaks where a glass lies flush with something.
 
-**Each finished book counts once.** It's proved that the tally holds each reader who has reached their last page exactly once, and that nobody finishes again. That no two readers have the same book is only tested.
+**The traced rays alone decide who can read.** It's proved that in each step of the day, a reader gains reading time just when they're seated and the rays on their own globe add up to what they need, and that nobody leaves their seat with a book unfinished. The light that's worked out for an alcove's caption is proved to be that same sum. That an alcove has one reader at a time, and that its caption finds them, is only tested.
 
-**Pages are never lost in the dark.** It's proved that no step of the day lowers anyone's page count.
+**Every mirror slips.** It's proved that each step of the day turns every hung mirror and pane at its own rate, and leaves those in the rack alone. That the rate is between 0.03 and 0.07 degrees a second is checked whenever a glass is made.
 
-The rest is only tested: aiming, the pointer and the keys, the tips, the seeding, the best tallies, the picture and percentages at dusk, and that the page draws what the rules work out. No test listens to the chime.
+**Each finished book counts once.** It's proved that the tally holds each reader who has reached their last page exactly once, that nobody finishes again, and that no two readers have the same book.
+
+**Pages are never lost in the dark.** It's proved that no step of the day lowers anyone's page count, and any method that's added to `Day` has to prove the same. It's also proved that the pointer and each key's command can only move and turn glass, that pausing and going on leave the day as it was, and that glass can't be rearranged in a pause or at dusk. These last proofs rest on Stet's experimental model of a page, and are about functions in game.stet, hand.stet and keys.stet. That the buttons, events and tasks call the right ones is only tested, as is that the clock stops in a pause. Starting over, or going to another vault, begins a new day with no pages read.
+
+The rest is only tested: the sun's course, aiming, where the pointer and the keys put the glass, the tips, the seeding, the best tallies, the picture and percentages at dusk, and that the page draws what the rules work out. No test listens to the chime.
 
 ## The code
 
