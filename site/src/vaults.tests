@@ -37,6 +37,35 @@ test "leaving in the middle of the day asks first, and the sun waits for the ans
   expect tab.is_visible("Vault 2") and tab.is_visible("6:00 am") and tab.is_visible("Begin")
 }
 
+test "Back and Forward ask before they end a day, and staying keeps its pages" {
+  tab = open_vault("/?vault=2")
+  tab.click("Previous vault")
+  tab.click("Next vault")
+  tab.back()
+  for key in ["1", "shift+a", "p"] { tab.press(key) }
+  wait(2.05s)
+  if each(false, true) { tab.click("Pause") }
+
+  is_back = each(true, false)
+  if is_back { tab.back() } else { tab.forward() }
+  expect tab.address() == "/?vault=1" and tab.is_visible("20 of 224 pages")
+  expect tab.browser_messages() == ["Leave before dusk? Today's books won't be counted."]
+
+  tab.set_allowed(:dialogs, true)
+  if is_back { tab.back() } else { tab.forward() }
+  expect tab.is_visible("Vault 2") and tab.is_visible("Begin")
+}
+
+test "a reload asks first during the day, but not at dawn" {
+  tab = open_vault()
+  tab.reload()
+  expect tab.browser_messages().is_empty()
+  tab.click("Begin")
+  if each(false, true) { tab.click("Pause") }
+  tab.reload()
+  expect tab.browser_messages() == ["Leave site?"]
+}
+
 test "a day's tally leaves another vault's best as it was" {
   set_time_limit(3m)
   tab = open_vault()

@@ -40,7 +40,7 @@ test "the tally lists a finished book and a begun one, and playing again clears 
   wait(181s)
   expect tab.is_visible("Play again")
   tab.reload()
-  expect tab.is_visible("Best: 1 book")
+  expect tab.is_visible("Best: 1 book") and tab.browser_messages().is_empty()
   tab.click("Next vault")
   expect tab.is_visible("No tally yet")
 }
