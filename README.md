@@ -17,7 +17,7 @@ It's written in Stet, and needs Node 22.15 or later. Stet's pages are experiment
 
 The sun waits at dawn, until the first two readers are lit or you press Begin. A pause freezes the glass too, and hiding the tab pauses. Stone, globes and people stop light, but the iron galleries and the furniture don't. Readers never give up, though each keeps the next out of their alcove.
 
-A vault's number seeds its alcoves, readers and slipping, so `/?vault=7` is the same for everyone. The browser keeps your best tally for each vault. It doesn't keep a day in progress, so a reload starts again from dawn.
+A vault's number seeds its alcoves, readers and slipping, so `/?vault=7` is the same for everyone. The browser keeps your best tally for each vault. It doesn't keep a day in progress, so the page asks before you leave one or reload.
 
 ## The rules, and what's proved
 

@@ -5,6 +5,9 @@ import widgets/dialog
 import ./game
 import ./records
 
+const leaving_question = "Leave before dusk?"
+const leaving_cost = "Today's books won't be counted."
+
 pub live number: Int = requested() else 1
 
 fn requested() -> Int? {
@@ -17,16 +20,19 @@ pub action go_to(next: Int) {
 
   game.pause()
   if game.phase == :paused {
-    is_sure = await dialog.confirm(
-      "Leave before dusk?",
-      detail: "Today's books won't be counted.",
-      accept: "Leave",
-      decline: "Stay",
-    )
+    is_sure =
+      await dialog.confirm(leaving_question, detail: leaving_cost, accept: "Leave", decline: "Stay")
     if not is_sure { return }
   }
 
   router.push("/?vault={next}")
+}
+
+// Back, Forward, a reload and closing the tab would each end the day too.
+task ask_before_leaving {
+  run while game.phase is :running | :paused
+
+  await router.ask_before_leaving("{leaving_question} {leaving_cost}")
 }
 
 pub view VaultPicker() {
