@@ -13,6 +13,15 @@ test "the keys alone can light both readers, and so begin the day" {
   expect tab.is_visible("Pause")
 }
 
+test "two panes that overlap still pass light to the mirror below" {
+  tab = open_vault()
+  press_all(tab, [("1", 1), ("shift+a", 1)])
+  press_all(tab, [("5", 1), ("up", 17), ("right", 3), ("9", 1), ("left", 27), ("up", 16)])
+
+  // A quarter of the sun's 60 goes straight through, and a sixteenth after a bounce between them.
+  expect tab.texts(css(".plaque"))[0] == "Reading by 18 candles"
+}
+
 test "a glass that's put away stays away" {
   tab = open_vault()
   press_all(tab, [("1", 1), ("left", 1), ("down", 2)])
