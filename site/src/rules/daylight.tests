@@ -151,6 +151,32 @@ test "no light gets through a mirror that has another glass in just the same pla
   }
 }
 
+test "any two glasses that overlap in one line share out the sun as if they were just apart" (
+  first: GlassId,
+  second: GlassId,
+  tilt: i8,
+  shift: i8,
+  is_flipped: Bool,
+) {
+  if first == second { return }
+  var day = Day(1)
+  day.glasses[0].stow()
+  (center, angle) = (point(547.0, 262.0), 120.0 + F64(tilt) / 8.0)
+  day.glasses[first].hang(center)
+  day.glasses[first].angle = angle
+  day.glasses[second].hang(center + geometry.direction(angle) * (F64(shift) / 8.0))
+  day.glasses[second].angle = if is_flipped { angle + 180.0 } else { angle }
+
+  // A mirror sends everything back. Two panes let 1/4 + 1/16 of each ray's 600 through, and a pane
+  // in front loses only what has been halved to under a fifth of a candle.
+  landed = day.legs().filter(leg => leg.landed() > 0)
+  sunward = sun.beam(0)[0].heading
+  passed = landed.filter(leg => leg.ray.heading.distance_to(sunward) < 1e-6)
+  are_panes = [first, second].all(id => day.glasses[id].silvering == :pane)
+  expect passed.sum(leg => leg.landed()) == if are_panes { 10 * (150 + 38) } else { 0 }
+  expect landed.sum(leg => leg.landed()) > 10 * (600 - 20)
+}
+
 // Sends the whole beam to one alcove, by way of three mirrors.
 fn relay_to(edit day: Day, alcove: masonry.Alcove) {
   middle_ray = sun.beam(day.time)[5]
