@@ -25,7 +25,7 @@ The proofs hold for any arrangement of glass, for calls that return. Those about
 
 **A split beam never carries more light than it had.** It's proved that every ray is either the sun's, or starts where another struck glass: reflected with all of its light by a mirror, or reflected or let straight through with half of it by a pane. The six globes together get no more than the sun gives. Light is counted in whole hundredths of a candle, so rounding adds none.
 
-**Light doesn't vanish.** A ray is dropped at a glass once it's under a fifth of a candle, or after 16 bounces, and going through a pane counts as one. It's proved that all the rest of the sun's light lands on something or leaves the picture. Two glasses in exactly the same place trap a beam until it's dropped, so they swallow it until they slip apart.
+**Light doesn't vanish.** A ray is dropped at a glass once it's under a fifth of a candle, or after 16 bounces, and going through a pane counts as one. It's proved that all the rest of the sun's light lands on something or leaves the picture. Two glasses that overlap in one line act as if one were just in front of the other, which is only tested.
 
 **Any wall or body stops a ray.** It's proved that no ray goes past the distance at which it meets a wall, a globe, a reader, or any hung glass but the one that it starts on, and that it does meet whatever it's said to end on. Working out that distance and the angle of a bounce is floating-point geometry, which is only tested. So are the outlines of the walls, the bodies and the glass, and that no light leaks where a glass lies flush with something.
 

@@ -128,7 +128,7 @@ test "wherever glass is hung, a beam that's aimed at a walker never goes through
 test "a pane that lies flush with the top of the pier lets no light into it" {
   var day = Day(each(12, 30, 40, 52))
   top = day.vault.pier_top
-  grips.carry(edit day, 4, top + point(32.0, 0.0))
+  grips.carry(edit day, 4, top + point(32.0, 4.0 * glassware.standoff))
   day.glasses[4].turn(45.0)
   aiming.aim(edit day, 0, top + point(10.0, 0.0))
   over_pier = day.legs().filter(leg => leg.ray.from.distance_to(top) < 28.0)

@@ -11,6 +11,11 @@ pub const rack_y = 766.0
 const rack_spacing = 58.0
 const racked_angle = 135.0
 
+// Each glass stands off its hook by its own multiple of this. Two that overlap in one line then
+// have a front and a back, without which light would bounce between them on the spot until it was
+// dropped.
+pub const standoff = 1e-6
+
 // In degrees a second, and negative for counterclockwise. No glass holds still, and none spins.
 type Slip = F64 where 0.03 <= it.abs() <= 0.07
 
@@ -72,6 +77,7 @@ pub fn Glass.obstacle(self) -> Obstacle? {
   claim (result is none) == (@hook is none)
   claim if result is some(hung) { hung.surface == :glass(@id, @silvering) }
 
-  (center, half) = (try @hook, direction(@angle) * half_length)
+  center = (try @hook) + direction(@angle + 90.0) * (standoff * F64(@id))
+  half = direction(@angle) * half_length
   Obstacle { shape: :edge(center - half, center + half), surface: :glass(@id, @silvering) }
 }
