@@ -1,5 +1,5 @@
 import test_tabs { BrowserTab, css, wait }
-import ./helpers { drag, first_mirror, lines_of, open_vault }
+import ./helpers { drag, first_mirror, first_pane, lines_of, open_vault, quills_globe }
 import ./rules/geometry { point }
 
 with test_tabs
@@ -88,6 +88,15 @@ test "doing what the tips say begins the day" {
   follow_hint(tab)
   expect tab.count(css(".notice")) == 0 and tab.is_visible("Pause")
   expect tab.is_visible("Nobody is waiting. Watch for beams that slip.")
+}
+
+test "a keeper who lights someone with the pane first is told to aim the mirror" {
+  tab = open_vault()
+  drag(tab, first_pane, point(522.0, 185.0))
+  drag(tab, point(452.0, 162.0), quills_globe)
+  expect tab.is_visible("Drag the mirror's beam to Wim. The day begins when both can read.")
+  follow_hint(tab)
+  expect tab.is_visible("Pause")
 }
 
 test "a keeper who puts away the only mirror is told what's wrong" {
