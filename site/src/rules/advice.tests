@@ -1,13 +1,45 @@
+import ./aiming
+import ./geometry
+
+fn lit_readers(day: Day) -> Int {
+  desks.survey(day, day.legs()).count(desk => desk.status() == :reading)
+}
+
+// Returns false if the tip shows no drag.
+fn follow_tip(edit day: Day) -> Bool {
+  legs = day.legs()
+  (from, to) = at_dawn(day, legs, desks.survey(day, legs)).drag else return false
+  grip = grips.grip_at(day.glasses, legs, from, 24.0) else panic("there's nothing to hold")
+  grips.drag(edit day, grip, to)
+  true
+}
+
 test "in any vault, the dawn's three tips get both readers reading" (seed: u16) {
   var day = Day(seed)
-  for _ in 0..3 {
-    legs = day.legs()
-    (from, to) = at_dawn(day, legs, desks.survey(day, legs)).drag else panic("no drag is shown")
-    grip = grips.grip_at(day.glasses, legs, from, 24.0) else panic("there's nothing to hold")
-    grips.drag(edit day, grip, to)
+  for _ in 0..3 { expect follow_tip(edit day) }
+  expect lit_readers(day) == 2
+}
+
+type GlassId = Int where 0 <= it < 9
+
+test "however glass is set in the sunbeam, the drags that the tips show help, and soon end" (
+  seed: u8,
+  moves: List<(GlassId, u8, Bool)>,
+) {
+  var day = Day(seed)
+  for (id, depth, is_left) in moves {
+    grips.carry(edit day, id, point(510.0, 150.0) + geometry.direction(72.0) * F64(depth))
+    aiming.aim(edit day, id, day.vault.alcoves[if is_left { 0 } else { 1 }].globe())
   }
 
-  expect desks.survey(day, day.legs()).count(desk => desk.status() == :reading) == 2
+  lit_at_first = lit_readers(day)
+  var drags = 0
+  while follow_tip(edit day) {
+    drags += 1
+    expect drags <= 3 and lit_readers(day) >= lit_at_first
+  }
+
+  expect drags == 0 or lit_readers(day) > lit_at_first
 }
 
 test "by day, the advice names the waiting reader who has least left to read" {
