@@ -1,7 +1,7 @@
 import ./aiming
 import ./geometry
 
-fn lit_readers(day: Day) -> Int {
+fn reading_count(day: Day) -> Int {
   desks.survey(day, day.legs()).count(desk => desk.status() == :reading)
 }
 
@@ -17,7 +17,7 @@ fn follow_tip(edit day: Day) -> Bool {
 test "in any vault, the dawn's three tips get both readers reading" (seed: u16) {
   var day = Day(seed)
   for _ in 0..3 { expect follow_tip(edit day) }
-  expect lit_readers(day) == 2
+  expect reading_count(day) == 2
 }
 
 type GlassId = Int where 0 <= it < 9
@@ -32,14 +32,14 @@ test "however glass is set in the sunbeam, the drags that the tips show help, an
     aiming.aim(edit day, id, day.vault.alcoves[if is_left { 0 } else { 1 }].globe())
   }
 
-  lit_at_first = lit_readers(day)
+  lit_at_first = reading_count(day)
   var drags = 0
   while follow_tip(edit day) {
     drags += 1
-    expect drags <= 3 and lit_readers(day) >= lit_at_first
+    expect drags <= 3 and reading_count(day) >= lit_at_first
   }
 
-  expect drags == 0 or lit_readers(day) > lit_at_first
+  expect drags == 0 or reading_count(day) > lit_at_first
 }
 
 test "by day, the advice names the waiting reader who has least left to read" {
