@@ -1,6 +1,7 @@
-import test_tabs { css, open_blank_tab }
+import test_tabs { css, open_blank_tab, wait }
 import ./helpers {
-  dawn_beam, drag, first_mirror, first_pane, light_both, open_vault, point_to, position, wims_globe,
+  dawn_beam, drag, first_mirror, first_pane, light_both, open_vault, point_to, position,
+  quills_globe, wims_globe,
 }
 
 with test_tabs
@@ -51,6 +52,20 @@ test "glass can't be moved in a pause, which also ends a drag" {
   point_to(tab, point(400.0, 450.0))
   tab.pointer_up()
   expect position(tab, ".mirror.hung") == first_mirror
+}
+
+test "the sun waits for the help, even if the drag that begins the day ends behind it" {
+  tab = open_vault()
+  drag(tab, dawn_beam, wims_globe)
+  drag(tab, first_pane, point(522.0, 185.0))
+  point_to(tab, point(452.0, 162.0))
+  tab.pointer_down()
+  point_to(tab, quills_globe)
+  tab.press("?")
+  tab.pointer_up()
+  wait(5s)
+  tab.click("Back to the vault")
+  expect tab.texts(css(".clock")) == ["6:00 am"] and tab.is_visible("Carry on")
 }
 
 test "a second finger doesn't disturb a drag, and a canceled touch ends it" {
