@@ -7,6 +7,8 @@ import ./keys
 
 var is_open = false
 
+tested claim if @is_open { game.phase != :running }
+
 pub fn open() {
   game.pause()
   @is_open = true
