@@ -1,6 +1,7 @@
 // The day that's being played, and the clock that drives it.
 import widgets/toasts
 import ./chime
+import ./help
 import ./keys
 import ./records
 import ./rules/advice
@@ -65,7 +66,8 @@ task follow_address {
 pub fn run() {
   claim identical(@day, old @day)
 
-  if @phase is :dawn | :paused { @phase = :running }
+  // A drag can end, and so begin the day, after the help has been opened.
+  if @phase is :dawn | :paused { @phase = if help.is_open { :paused } else { :running } }
 }
 
 pub fn pause() {

@@ -5,7 +5,7 @@ import widgets/shortcuts
 import ./game
 import ./keys
 
-var is_open = false
+pub var is_open = false
 
 tested claim if @is_open { game.phase != :running }
 
