@@ -1,5 +1,7 @@
 import test_tabs { BrowserTab, css, wait }
-import ./helpers { drag, first_mirror, first_pane, lines_of, open_vault, quills_globe }
+import ./helpers {
+  drag, first_mirror, first_pane, light_both, lines_of, open_vault, quills_globe, touch_up,
+}
 import ./rules/geometry { point }
 
 with test_tabs
@@ -115,6 +117,23 @@ test "the whole picture is in view on a laptop, and on a phone either way up" {
     expect picture.y + picture.height <= F64(height) and picture.width >= 300.0
     expect not tab.overflows_horizontally(css("html"))
   }
+}
+
+fn finish_two_books(tab: BrowserTab) {
+  light_both(tab)
+  wait(11s)
+  touch_up(tab)
+  wait(12s)
+  expect tab.count(css(".toast")) == 2
+}
+
+test "on a phone that's held sideways, glass can be moved while books are announced" {
+  set_time_limit(2m)
+  tab = open_vault()
+  tab.resize(844, 390)
+  finish_two_books(tab)
+  drag(tab, point(522.0, 185.0), point(500.0, 780.0))
+  expect tab.count(css(".pane.hung")) == 0
 }
 
 test "random clicks and keys break nothing" {
