@@ -136,6 +136,21 @@ test "on a phone that's held sideways, glass can be moved while books are announ
   expect tab.count(css(".pane.hung")) == 0
 }
 
+test "on laptops, tablets and phones, news covers nothing below ground, nor the Pause button" {
+  set_time_limit(2m)
+  tab = open_vault()
+  finish_two_books(tab)
+  for (long, short) in [(1920, 1000), (1366, 650), (1024, 768), (844, 390), (667, 375)] {
+    for (width, height) in [(long, short), (short, long)] {
+      tab.resize(width, height)
+      in_play = [tab.bounding_box(css(".rock")), tab.bounding_box("Pause")]
+      for toast in tab.bounding_boxes(css(".toast")) {
+        expect not in_play.any(part => part.overlaps(toast))
+      }
+    }
+  }
+}
+
 test "random clicks and keys break nothing" {
   set_time_limit(2m)
   open_vault().run_random_steps(80)
