@@ -80,9 +80,6 @@ p { margin: 0; }
 h1 { flex: 1; margin: 0; color: var(--sunlight); font-size: 2.1rem; font-weight: 500; line-height: 1; }
 h1 span { color: var(--ink); font-size: 1.15rem; font-style: italic; }
 
-/* News appears in the sky, where it covers nothing that's in play. */
-.toasts { --toasts-inset: 1.25rem auto auto max(1.75rem, (100vw - var(--stage-width) - 20rem) / 2); }
-
 /* On a phone that's held sideways, a tip mustn't hide the whole hall. */
 @media (max-height: 32rem) {
   .notice { max-width: 14rem; padding: 0.4rem 0.6rem; font-size: 0.9rem; }
@@ -93,6 +90,5 @@ h1 span { color: var(--ink); font-size: 1.15rem; font-style: italic; }
   main { grid-template: "masthead" "stage" "notice" "ledger" / minmax(0, 1fr); padding: 0.75rem 0; }
   .masthead, .ledger { margin-inline: 0.75rem; }
   .stage { position: relative; top: 0; border-radius: 0; }
-  .toasts { --toasts-inset: auto 1rem 1rem auto; }
   p.notice { grid-area: notice; margin-top: 0; font-size: 1.1rem; }
 }
