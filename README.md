@@ -29,7 +29,7 @@ The proofs hold for any arrangement of glass, for calls that return. Those about
 
 **Any wall or body stops a ray.** It's proved that no ray goes past the distance at which it meets a wall, a globe, a reader, or any hung glass but the one that it starts on, and that it does meet whatever it's said to end on. Working out that distance and the angle of a bounce is floating-point geometry, which is only tested. So are the outlines of the walls, the bodies and the glass, and that no light leaks where a glass lies flush with something.
 
-**The traced rays alone decide who can read.** It's proved that in each step of the day, a reader gains reading time just when they're seated and the rays on their own globe add up to what they need, and that nobody leaves their seat with a book unfinished. The light that's worked out for an alcove's caption is proved to be that same sum. That an alcove has one reader at a time, and that its caption finds them, is only tested.
+**The traced rays alone decide who can read.** It's proved that in each step of the day, a reader gains reading time just when they're seated and the rays on their own globe add up to what they need, and that nobody leaves their seat with a book unfinished. The light that's worked out for an alcove's caption is proved to be that same sum. It's also proved that an alcove has one reader at a time, who is the one that its caption is about, and that the next sets out once they're due and those ahead have finished, and sits down nine seconds later.
 
 **Every mirror slips.** It's proved that each step of the day turns every hung mirror and pane at its own rate, and leaves those in the rack alone. That the rate is between 0.03 and 0.07 degrees a second is checked whenever a glass is made.
 

@@ -67,7 +67,9 @@ pub fn run() {
   claim identical(@day, old @day)
 
   // A drag can end, and so begin the day, after the help has been opened.
-  if @phase is :dawn | :paused { @phase = if help.is_open { :paused } else { :running } }
+  if @phase is :dawn | :paused {
+    @phase = if help.is_open { :paused } else { :running }
+  }
 }
 
 pub fn pause() {

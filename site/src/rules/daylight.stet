@@ -20,7 +20,17 @@ pub type Day {
       @readers[earlier].ticket.book.title != @readers[later].ticket.book.title
     }
   }
+  // An alcove has one reader at a time, so the light on a globe is never used twice.
+  claim every i, reader in @readers { reader.visit == :expected or has_turn_come(@readers, i) }
   claim every method { keeps_progress(@readers, old @readers) }
+
+// Whether everyone who's ahead of this reader for their alcove has finished.
+spec fn has_turn_come(readers: [Reader], index: Int) -> Bool {
+  0 <= index < readers.size and every ahead in 0..index {
+    readers[ahead].ticket.alcove.id != readers[index].ticket.alcove.id
+      or readers[ahead].has_finished()
+  }
+}
 
 // Whether everyone still has their book and all the pages that they'd read, and no book has been
 // finished a second time.
@@ -161,6 +171,24 @@ pub fn Day.advance(edit self, milliseconds: Size) {
   claim every i, was in old @readers { @readers[i].pages_read() >= was.pages_read() }
   claim every i, was in old @readers {
     if was.has_finished() { @readers[i].visit == was.visit }
+  }
+
+  // A reader sets out once they're due and their turn has come, and sits down nine seconds later.
+  claim every i, was in old @readers {
+    if was.visit == :expected {
+      @readers[i].visit
+        == if @time >= was.ticket.due and has_turn_come(old @readers, i) {
+          :arriving(@time)
+        } else {
+          :expected
+        }
+    }
+  }
+
+  claim every i, was in old @readers {
+    if was.visit is :arriving(since) {
+      @readers[i].visit == if @time - since >= 9000 { :seated } else { was.visit }
+    }
   }
 
   // Nobody leaves their seat with a book unfinished.

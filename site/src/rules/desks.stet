@@ -19,6 +19,15 @@ pub fn survey(day: Day, legs: [Leg]) -> List<Desk> {
     }
   }
 
+  // Whoever is in an alcove, or on the way to it, is the one who's shown there.
+  claim every desk in result {
+    every reader in day.readers {
+      if reader.ticket.alcove.id == desk.alcove.id and reader.visit is :arriving(_) | :seated {
+        identical(desk.reader, some(reader))
+      }
+    }
+  }
+
   day.vault.alcoves.map(alcove => {
     Desk {
       id: alcove.id,

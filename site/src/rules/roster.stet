@@ -32,6 +32,11 @@ pub fn tickets(edit rng: Rng, vault: Vault) -> List<Ticket> {
     every earlier in 0..later { result[earlier].book.title != result[later].book.title }
   }
 
+  // Only the first two are there at dawn, and they have an alcove each.
+  claim every i, ticket in result {
+    if i < 2 { identical(ticket.alcove, vault.alcoves[i]) } else { ticket.due > 0 }
+  }
+
   chosen_names = rng.sample(names, reader_count)
   chosen_titles = rng.sample(titles, reader_count)
 
