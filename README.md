@@ -8,6 +8,15 @@ A game in HTML and SVG. You tend the mirrors in a buried library with one shaft 
 
 It's written in Stet, and needs Node 22.15 or later. Stet's pages are experimental, and this one has been tried only in Chromium.
 
+## Questions for the owner
+
+The spec doesn't settle these.
+
+- **Should a day outlast a reload?** It isn't saved, so a phone that discards the tab loses it without asking. It could be saved at each pause.
+- **Should the page ask before losing anything else?** "Start the day over" acts at once, and nothing is asked before you leave the dawn's glass, or a picture at dusk that you haven't saved.
+- **Should crowded glass lose so much light?** Rays are dropped by the limits below. Following them further would lose less, and cost frames.
+- **Should the ledger list finished titles during the day?** A mouse can read them by resting on the shelf. With only keys or touch, you see each for three seconds, and again at dusk.
+
 ## Playing
 
 - **Aim** by dragging a reflected beam, or its brass ring, onto a reader's globe. The number on the globe is how many candles they need.
@@ -17,7 +26,7 @@ It's written in Stet, and needs Node 22.15 or later. Stet's pages are experiment
 
 The sun waits at dawn, until the first two readers are lit or you press Begin. A pause freezes the glass too, and hiding the tab pauses. Stone, globes and people stop light, but the iron galleries and the furniture don't. Readers never give up, though each keeps the next out of their alcove.
 
-A vault's number seeds its alcoves, readers and slipping, so `/?vault=7` is the same for everyone. The browser keeps your best tally for each vault. It doesn't keep a day in progress, so the page asks before you leave one or reload.
+A vault's number seeds its alcoves, readers and slipping, so `/?vault=7` is the same for everyone. Anything but a number from 1 to 4294967295 opens vault 1. The browser keeps your best tally for each vault. It doesn't keep a day in progress, so the page asks before you leave one or reload.
 
 ## The rules, and what's proved
 
@@ -25,7 +34,7 @@ The proofs hold for any arrangement of glass, for calls that return. Those about
 
 **A split beam never carries more light than it had.** It's proved that every ray is either the sun's, or starts where another struck glass: reflected with all of its light by a mirror, or reflected or let straight through with half of it by a pane. The six globes together get no more than the sun gives. Light is counted in whole hundredths of a candle, so rounding adds none.
 
-**Light doesn't vanish.** A ray is dropped at a glass once it's under a fifth of a candle, or after 16 bounces, and going through a pane counts as one. It's proved that all the rest of the sun's light lands on something or leaves the picture. Two glasses that overlap in one line act as if one were just in front of the other, which is only tested.
+**Only spent light vanishes.** A ray is dropped at a glass once it's under a fifth of a candle, or after 16 bounces, and going through a pane counts as one. It's proved that all the rest of the sun's light lands on something or leaves the picture. Nothing limits how much is dropped, and with all nine glasses in a heap it can be about half. Two glasses that overlap in one line act as if one were just in front of the other, which is only tested.
 
 **Any wall or body stops a ray.** It's proved that no ray goes past the distance at which it meets a wall, a globe, a reader, or any hung glass but the one that it starts on, and that it does meet whatever it's said to end on. Working out that distance and the angle of a bounce is floating-point geometry, which is only tested. So are the outlines of the walls, the bodies and the glass, and that no light leaks where a glass lies flush with something.
 
@@ -35,7 +44,7 @@ The proofs hold for any arrangement of glass, for calls that return. Those about
 
 **Each finished book counts once.** It's proved that the tally holds each reader who has reached their last page exactly once, that nobody finishes again, and that no two readers have the same book.
 
-**Pages are never lost in the dark.** It's proved that no step of the day lowers anyone's page count, and any method that's added to `Day` has to prove the same. It's also proved that the pointer and each key's command can only move and turn glass, that pausing and going on leave the day as it was, and that glass can't be rearranged in a pause or at dusk. These last proofs rest on Stet's experimental model of a page, and are about functions in game.stet, hand.stet and keys.stet. That the buttons, events and tasks call the right ones is only tested, as is that the clock stops in a pause. Starting over, or going to another vault, begins a new day with no pages read.
+**Pages are never lost in the dark.** It's proved that no step of the day lowers anyone's page count, and any method that's added to `Day` has to prove the same. It's also proved that the pointer and each key's command can only move and turn glass, that pausing and going on leave the day as it was, and that glass can't be rearranged in a pause or at dusk. These last proofs rest on Stet's experimental model of a page, and are about functions in game.stet, hand.stet and keys.stet. That the buttons, events and tasks call the right ones is only tested, as is that the clock stops in a pause and while the help is open. Starting over, or going to another vault, begins a new day with no pages read. That the page asks before you leave a day is only tested.
 
 The rest is only tested: the sun's course, aiming, where the pointer and the keys put the glass, the tips, the seeding, the best tallies, the picture and percentages at dusk, and that the page draws what the rules work out. No test listens to the chime.
 
