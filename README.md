@@ -8,15 +8,6 @@ A game in HTML and SVG. You tend the mirrors in a buried library with one shaft 
 
 It's written in Stet, and needs Node 22.15 or later. Stet's pages are experimental, and this one has been tried only in Chromium.
 
-## Questions for the owner
-
-The spec doesn't settle these.
-
-- **Should a day outlast a reload?** It isn't saved, so a phone that discards the tab loses it without asking. It could be saved at each pause.
-- **Should the page ask before losing anything else?** "Start the day over" acts at once, and nothing is asked before you leave the dawn's glass, or a picture at dusk that you haven't saved.
-- **Should crowded glass lose so much light?** Rays are dropped by the limits below. Following them further would lose less, and cost frames.
-- **Should the ledger list finished titles during the day?** A mouse can read them by resting on the shelf. With only keys or touch, you see each for three seconds, and again at dusk.
-
 ## Playing
 
 - **Aim** by dragging a reflected beam, or its brass ring, onto a reader's globe. The number on the globe is how many candles they need.
@@ -26,7 +17,20 @@ The spec doesn't settle these.
 
 The sun waits at dawn, until the first two readers are lit or you press Begin. A pause freezes the glass too, and hiding the tab pauses. Stone, globes and people stop light, but the iron galleries and the furniture don't. Readers never give up, though each keeps the next out of their alcove.
 
-A vault's number seeds its alcoves, readers and slipping, so `/?vault=7` is the same for everyone. Anything but a number from 1 to 4294967295 opens vault 1. The browser keeps your best tally for each vault. It doesn't keep a day in progress, so the page asks before you leave one or reload.
+A globe shows its light even when nobody is seated, so you can aim ahead. With at least one whole candle on it, it glows pale blue and its alcove stays dark. Its card and caption say "Empty, lit by 60 candles", or "Will need 10, has 80 candles" while a reader is on the way. Candles are rounded down.
+
+Where the picture is under 600 pixels wide, as on a phone, its text is set larger and the rack has no labels. A caption shrinks to the candles that a reader has and needs, as in "12/20", or to "60 candles" under an empty alcove. The cards keep the full words.
+
+A vault's number seeds its alcoves, readers and slipping, so `/?vault=7` is the same for everyone. Anything but a number from 1 to 4294967295 opens vault 1. The browser keeps your best tally for each vault.
+
+The page asks before you start a day over, leave it or reload. While "Start the day over?" or "Leave before dusk?" is open, the sun stands still, and no key resumes the day or moves a glass. Any answer but yes leaves the day paused, just as it was.
+
+## Limits
+
+- A day isn't saved, and doesn't outlast a reload.
+- Nothing is asked before you leave the dawn's glass, or an unsaved picture at dusk. "Play again" acts at once.
+- Crowded glass may lose light, by the limits under "Only spent light vanishes".
+- The ledger doesn't list finished titles by day. Each is announced for three seconds, shows when a mouse rests on the shelf, and is listed at dusk.
 
 ## The rules, and what's proved
 
