@@ -43,7 +43,7 @@ view Notice() {
     <div class="notice">
       <p role="status">"The sun stands still."</p>
       <button class="primary" on.click={game.run()}>"Carry on"</button>
-      <button class="ghost" on.click={game.start_over()}>"Start the day over"</button>
+      <button class="ghost" on.click={game.play_again()}>"Start the day over"</button>
     </div>
   }
 }

@@ -1,6 +1,6 @@
 import test_tabs { BrowserTab, css, wait }
 import ./helpers {
-  drag, first_mirror, first_pane, light_both, lines_of, open_vault, quills_globe, touch_up,
+  drag, finish_two_books, first_mirror, first_pane, lines_of, open_vault, quills_globe,
 }
 import ./rules/geometry { point }
 
@@ -117,14 +117,6 @@ test "the whole picture is in view on a laptop, and on a phone either way up" {
     expect picture.y + picture.height <= F64(height) and picture.width >= 300.0
     expect not tab.overflows_horizontally(css("html"))
   }
-}
-
-fn finish_two_books(tab: BrowserTab) {
-  light_both(tab)
-  wait(11s)
-  touch_up(tab)
-  wait(12s)
-  expect tab.count(css(".toast")) == 2
 }
 
 test "on a phone that's held sideways, glass can be moved while books are announced" {

@@ -1,4 +1,5 @@
 // The day that's being played, and the clock that drives it.
+import widgets/dialog
 import widgets/toasts
 import ./chime
 import ./help
@@ -16,9 +17,16 @@ pub type Phase = dawn | running | paused | dusk
 // If the browser stalls, the day skips no more than this many milliseconds.
 const longest_step = 250
 
+pub const cost_of_giving_up = "Today's books won't be counted."
+
 pub var day = Day(vaults.number)
 pub var phase = Phase.dawn
 pub var exposure = Exposure()
+
+// Whether the keeper is being asked about giving up the day.
+var is_asking = false
+
+tested claim if @is_asking { @phase != :running }
 
 pub live vault = @day.vault
 pub live legs = @day.legs()
@@ -52,9 +60,27 @@ pub fn begin_if_ready() {
   if @phase == :dawn and @all_desks.all(desk => desk.status() is :vacant | :reading) { run() }
 }
 
-pub fn start_over() {
+fn start_over() {
   (@day, @exposure, @phase) = (Day(vaults.number), Exposure(), :dawn)
   keys.put_down()
+}
+
+// Pauses a day that's in progress, and asks the keeper. At dawn and at dusk, nothing is asked.
+pub fn may_give_up(question: Str, accept: Str) -> Bool {
+  pause()
+  if @phase != :paused { return true }
+
+  @is_asking = true
+  is_sure =
+    await dialog.confirm(question, detail: cost_of_giving_up, accept: accept, decline: "Stay")
+  @is_asking = false
+  is_sure
+}
+
+pub action play_again() {
+  skip if running
+
+  if await may_give_up("Start the day over?", "Start over") { start_over() }
 }
 
 task follow_address {
@@ -65,6 +91,8 @@ task follow_address {
 
 pub fn run() {
   claim identical(@day, old @day)
+
+  if @is_asking { return }
 
   // A drag can end, and so begin the day, after the help has been opened.
   if @phase is :dawn | :paused {

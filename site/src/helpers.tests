@@ -1,5 +1,5 @@
 // Steps and questions that the page tests share.
-import test_tabs { BrowserTab, css, open_tab }
+import test_tabs { BrowserTab, css, open_tab, wait }
 import ./rules/geometry { Vector, point }
 
 fn parse_point(text: Str) -> Vector {
@@ -61,4 +61,12 @@ pub fn position(tab: BrowserTab, selector: Str) -> Vector {
 pub fn touch_up(tab: BrowserTab) {
   drag(tab, point(420.0, 283.0), wims_globe)
   drag(tab, point(640.0, 230.0), quills_globe)
+}
+
+pub fn finish_two_books(tab: BrowserTab) {
+  light_both(tab)
+  wait(11s)
+  touch_up(tab)
+  wait(12s)
+  expect tab.count(css(".toast")) == 2
 }

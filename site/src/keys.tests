@@ -35,6 +35,7 @@ test "the keys move nothing in a pause, and nothing is picked after starting ove
   press_all(tab, [("1", 1), ("p", 2), ("left", 1), ("2", 1)])
   expect position(tab, ".hung") == first_mirror
   tab.click("Start the day over")
+  tab.click("Start over")
   tab.press("left")
   expect position(tab, ".hung") == first_mirror
 }

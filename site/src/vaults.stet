@@ -1,12 +1,10 @@
 // Which vault is being played. Its number is its seed, and is kept in the address to be shared.
 import icons { Icon }
 import router
-import widgets/dialog
 import ./game
 import ./records
 
 const leaving_question = "Leave before dusk?"
-const leaving_cost = "Today's books won't be counted."
 
 pub live number: Int = requested() else 1
 
@@ -18,21 +16,14 @@ fn requested() -> Int? {
 pub action go_to(next: Int) {
   skip if running
 
-  game.pause()
-  if game.phase == :paused {
-    is_sure =
-      await dialog.confirm(leaving_question, detail: leaving_cost, accept: "Leave", decline: "Stay")
-    if not is_sure { return }
-  }
-
-  router.push("/?vault={next}")
+  if await game.may_give_up(leaving_question, "Leave") { router.push("/?vault={next}") }
 }
 
 // Back, Forward, a reload and closing the tab would each end the day too.
 task ask_before_leaving {
   run while game.phase is :running | :paused
 
-  await router.ask_before_leaving("{leaving_question} {leaving_cost}")
+  await router.ask_before_leaving("{leaving_question} {game.cost_of_giving_up}")
 }
 
 pub view VaultPicker() {

@@ -30,7 +30,7 @@ pub view Tally() {
   </div>
   <Shares/>
   <div class="choices">
-    <button on.click={game.start_over()}><Icon name={icons.rotate_ccw}/>"Play again"</button>
+    <button on.click={game.play_again()}><Icon name={icons.rotate_ccw}/>"Play again"</button>
     <button on.click={print.save("daylight-vault-{vaults.number}.svg")}>
       <Icon name={icons.download}/>"Save picture"
     </button>

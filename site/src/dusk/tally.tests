@@ -31,6 +31,7 @@ test "the tally lists a finished book and a begun one, and playing again clears 
   expect tab.attribute(css(".bar .globes"), "style") == "width: 9%;"
 
   tab.click("Play again")
+  expect tab.count(css("dialog")) == 0 and tab.is_visible("Begin")
   expect tab.is_visible("0 of 18 books finished") and tab.is_visible("0 of 224 pages")
   expect tab.is_visible("6:00 am") and tab.count(css(".hung")) == 1
 
@@ -54,6 +55,7 @@ test "a day with no glass has an empty tally, and a picture that can be saved" {
   wait(10s)
   tab.click("Pause")
   tab.click("Start the day over")
+  tab.click("Start over")
 
   drag(tab, first_mirror, rack)
   tab.click("Begin")
