@@ -11,6 +11,7 @@
   --ink: #f4ecdc;
   --faint-ink: #b5abc9;
   --sunlight: #ffd67e;
+  --unused-light: #9cc8ff;
   --ember: #ffa17a;
   --brass: #d5a24a;
   --pane: #7fe3ee;

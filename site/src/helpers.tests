@@ -70,3 +70,7 @@ pub fn finish_two_books(tab: BrowserTab) {
   wait(12s)
   expect tab.count(css(".toast")) == 2
 }
+
+pub fn card(tab: BrowserTab, alcove: Int) -> List<Text> {
+  tab.texts(css(".desks li:nth-child({alcove + 1}) > *"))
+}

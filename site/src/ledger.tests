@@ -1,12 +1,8 @@
-import test_tabs { BrowserTab, css, wait }
-import ./helpers { drag, first_mirror, light_both, open_vault, touch_up }
+import test_tabs { css, wait }
+import ./helpers { card, drag, first_mirror, light_both, open_vault, touch_up }
 import ./rules/geometry { point }
 
 with test_tabs
-
-fn card(tab: BrowserTab, alcove: Int) -> List<Text> {
-  tab.texts(css(".desks li:nth-child({alcove + 1}) > *"))
-}
 
 test "each card names its alcove's reader, book and need" {
   tab = open_vault()

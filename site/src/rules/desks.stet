@@ -51,10 +51,16 @@ pub fn Desk.status(self) -> Status {
   if @candles() == 0 { :dark } else { :dim }
 }
 
+// Whether the globe shows light that nobody is seated to use.
+pub fn Desk.is_glowing(self) -> Bool { @status() is :vacant | :arriving and @candles() >= 1 }
+
 pub fn Desk.caption(self) -> Text {
   needed = @reader?.ticket.candles else 0
   match @status() {
+    :vacant if @is_glowing() => "Empty, lit by {@candles().with_noun("candle", "candles")}"
     :vacant => "Empty"
+    :arriving if @is_glowing() =>
+      "Will need {needed}, has {@candles().with_noun("candle", "candles")}"
     :arriving => "Will need {needed} candles"
     :dark => "Needs {needed} candles"
     :dim => "Only {@candles()} of {needed} candles"

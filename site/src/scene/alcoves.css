@@ -16,15 +16,18 @@ text { fill: var(--ink); text-anchor: middle; }
 :is(.is-vacant, .is-arriving) .bulb { fill: #191a2b; stroke: #454a6b; }
 .is-dim .bulb { fill: #5a4032; }
 .is-reading .bulb { fill: #fff3c9; }
+.glowing .bulb { fill: var(--unused-light); stroke: #e6f1ff; }
 .glint { stroke: #fff; stroke-opacity: 0.25; stroke-width: 2.5; }
 .gauge { fill: none; stroke: #ffb840; stroke-width: 4; }
 .need { font-size: 20px; font-weight: 700; }
 .is-reading .need { fill: #5b3a08; }
+.globe.glowing .need { fill: #14213f; }
 
 .plaque text { font-size: 15px; }
 .is-arriving text { fill: var(--faint-ink); }
 .plaque.is-dim text { fill: var(--ember); }
 .plaque.is-reading text { fill: var(--sunlight); }
+.plaque.glowing text { fill: var(--unused-light); }
 .unread, .read { stroke: #1a1524; stroke-width: 7; }
 .read { stroke: var(--sunlight); }
 

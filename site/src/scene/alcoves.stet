@@ -1,7 +1,6 @@
 // An alcove's furniture. Its globe catches the beam and spreads it over the book.
 import ../rules/desks { Desk }
 import ../rules/masonry { globe_radius }
-import ../rules/reading { Reader }
 import ./paths
 
 // How near the globe is to having enough light, from 0 to 100.
@@ -30,8 +29,13 @@ pub view Nook(desk: Desk) {
 }
 
 pub view Globe(desk: Desk) {
-  <g class="globe is-{desk.status().name}" transform={paths.moved_to(desk.alcove.globe())}>
+  <g
+    class="globe is-{desk.status().name}"
+    class.glowing={desk.is_glowing()}
+    transform={paths.moved_to(desk.alcove.globe())}
+  >
     <circle class="shine" r="62" fill="url(#glow)"/>
+    if desk.is_glowing() { <circle class="aura" r="36" fill="url(#aura)"/> }
     <circle class="bulb" r={globe_radius}/>
     <path class="glint" d="M-16-7a17 17 0 0 1 9-9"/>
     if desk.reader is some(reader) {
@@ -47,15 +51,21 @@ pub view Globe(desk: Desk) {
   </g>
 }
 
-pub view Plaque(desk: Desk, reader: Reader) {
-  <g class="plaque is-{desk.status().name}" transform={paths.moved_to(desk.alcove.spot(90.0, 0.0))}>
-    <path class="unread" d="M-76 16H76"/>
-    <path
-      class="read"
-      d="M-76 16H76"
-      pathLength={reader.ticket.book.pages}
-      stroke-dasharray="{reader.pages_read()} {reader.ticket.book.pages}"
-    />
+pub view Plaque(desk: Desk) {
+  <g
+    class="plaque is-{desk.status().name}"
+    class.glowing={desk.is_glowing()}
+    transform={paths.moved_to(desk.alcove.spot(90.0, 0.0))}
+  >
+    if desk.reader is some(reader) {
+      <path class="unread" d="M-76 16H76"/>
+      <path
+        class="read"
+        d="M-76 16H76"
+        pathLength={reader.ticket.book.pages}
+        stroke-dasharray="{reader.pages_read()} {reader.ticket.book.pages}"
+      />
+    }
     <text y="41">{desk.caption()}</text>
   </g>
 }

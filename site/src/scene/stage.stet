@@ -33,6 +33,10 @@ pub view Stage() {
         <stop offset="0.35" stop-color="#ffc766" stop-opacity="0.5"/>
         <stop offset="1" stop-color="#ff9d3c" stop-opacity="0"/>
       </radialGradient>
+      <radialGradient id="aura">
+        <stop offset="0.6" stop-color="#9cc8ff" stop-opacity="0.7"/>
+        <stop offset="1" stop-color="#9cc8ff" stop-opacity="0"/>
+      </radialGradient>
       <radialGradient id="lamplight" r="0.75">
         <stop offset="0" stop-color="#ffc766" stop-opacity="0.6"/>
         <stop offset="1" stop-color="#e0762a" stop-opacity="0.2"/>
@@ -46,7 +50,7 @@ pub view Stage() {
     for glass in game.day.glasses { <Mark glass={glass}/> }
     for desk in game.all_desks {
       <Globe desk={desk}/>
-      if desk.reader is some(reader) { <Plaque desk={desk} reader={reader}/> }
+      if desk.reader is not none or desk.is_glowing() { <Plaque desk={desk}/> }
     }
     <Glassware/>
     if game.dawn_tip?.drag is some((from, to)) and not hand.is_holding {

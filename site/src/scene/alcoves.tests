@@ -1,0 +1,64 @@
+import test_tabs { BrowserTab, css, wait }
+import ../helpers {
+  card, dawn_beam, drag, first_mirror, first_pane, open_vault, position, quills_globe, wims_globe,
+}
+import ../rules/geometry { Vector, point }
+
+with test_tabs
+
+const middle_left_globe = point(172.0, 498.0)
+
+// Drags the only hung glass's beam by its brass ring.
+fn aim(tab: BrowserTab, at: Vector) { drag(tab, position(tab, ".handle circle"), at) }
+
+test "an empty alcove's globe glows, with a caption, for as long as a beam is on it" {
+  tab = open_vault()
+  tab.resize(1366, 800)
+  drag(tab, dawn_beam, middle_left_globe)
+  expect position(tab, ".globe.glowing") == middle_left_globe and tab.count(css(".aura")) == 1
+  expect tab.texts(css(".light-level"))[2..]
+    == ["Empty, lit by 60 candles", "Empty", "Empty", "Empty"]
+  expect tab.texts(css(".plaque"))[2..] == ["Empty, lit by 60 candles"]
+  expect tab.count(css(".glowing :is(.need, .gauge, .read, .unread)")) == 0
+  expect tab.count(css(".nook.is-vacant")) == 4 and tab.is_visible("Begin")
+
+  drag(tab, first_pane, point(522.0, 185.0))
+  expect card(tab, 2) == ["Empty, lit by 30 candles"]
+
+  drag(tab, first_mirror, point(500.0, 780.0))
+  expect card(tab, 2) == ["Empty"] and tab.count(css(".glowing, .aura")) == 0
+  expect tab.texts(css(".plaque")) == ["Needs 15 candles", "Needs 15 candles"]
+}
+
+test "a globe glows for a reader who is on the way, and no page turns until they sit" {
+  tab = open_vault()
+  tab.resize(1366, 800)
+  tab.click("Begin")
+  wait(17s)
+  aim(tab, middle_left_globe)
+  expect tab.is_visible("The sun gives 80 candles")
+  expect position(tab, ".globe.glowing") == middle_left_globe
+  expect tab.texts(css(".glowing text")) == ["10", "Will need 10, has 80 candles"]
+  expect card(tab, 2)
+    == ["Vesna", "The Salt Almanac", "0 of 220 pages", "Will need 10, has 80 candles"]
+  expect card(tab, 4) == ["Pim", "Lost Weathers", "0 of 212 pages", "Needs 20 candles"]
+
+  wait(7s)
+  aim(tab, middle_left_globe)
+  expect card(tab, 2)[2] == "0 of 220 pages" and tab.count(css(".globe.glowing")) == 1
+  wait(1.5s)
+  expect tab.count(css(".glowing")) == 0 and position(tab, ".globe.is-reading") == middle_left_globe
+}
+
+test "light on an empty alcove doesn't keep the day from beginning" {
+  tab = open_vault()
+  drag(tab, dawn_beam, wims_globe)
+  drag(tab, first_pane, point(522.0, 185.0))
+
+  // A second pane, in the mirror's beam, sends half of Wim's light to the middle right globe.
+  drag(tab, point(558.0, 766.0), point(380.0, 285.0))
+  drag(tab, position(tab, ":nth-child(3 of .handle) circle"), point(837.0, 498.0))
+  expect card(tab, 3) == ["Empty, lit by 15 candles"] and tab.is_visible("Begin")
+  drag(tab, point(452.0, 162.0), quills_globe)
+  expect card(tab, 3) == ["Empty, lit by 15 candles"] and tab.is_visible("Pause")
+}
