@@ -46,6 +46,7 @@ main {
 
 .stage {
   grid-area: stage;
+  container-type: inline-size;
   position: sticky;
   top: 1rem;
   align-self: start;

@@ -8,9 +8,17 @@ with test_tabs
 
 test "dragging the beam onto a globe lights it, at any size of window" {
   tab = open_vault()
-  tab.resize(each(1400, 390), 800)
+  width = each(1400, 390)
+  tab.resize(width, 800)
   drag(tab, dawn_beam, wims_globe)
-  expect tab.texts(css(".plaque")) == ["Reading by 60 candles", "Needs 15 candles"]
+  expect tab.texts(css(".light-level"))[..2] == ["Reading by 60 candles", "Needs 15 candles"]
+  captions: List<Text> = if width == 390 {
+    ["60/15", "0/15"]
+  } else {
+    ["Reading by 60 candles", "Needs 15 candles"]
+  }
+
+  expect tab.texts(css(".plaque")) == captions
   expect position(tab, ".mark").distance_to(wims_globe) < 3.0
   expect position(tab, ".mirror.hung") == first_mirror and tab.is_visible("Begin")
 }

@@ -67,3 +67,9 @@ pub fn Desk.caption(self) -> Text {
     :reading => "Reading by {@candles()} candles"
   }
 }
+
+// The caption where there's no room for its words: the candles that a reader has, and needs.
+pub fn Desk.figures(self) -> Text {
+  reader = @reader else return @candles().with_noun("candle", "candles")
+  "{@candles()}/{reader.ticket.candles}"
+}

@@ -55,3 +55,6 @@ expect captions("seated") == [
   "Only 1 of 10 candles",
   "Reading by 10 candles",
 ]
+
+expect ["nobody", "arriving", "seated"].map(visit => desk_with(visit, 199).figures())
+  == ["1 candle", "1/10", "1/10"]

@@ -23,13 +23,21 @@ text { fill: var(--ink); text-anchor: middle; }
 .is-reading .need { fill: #5b3a08; }
 .globe.glowing .need { fill: #14213f; }
 
-.plaque text { font-size: 15px; }
+.words { font-size: 15px; }
+.figures { display: none; font-size: 28px; }
 .is-arriving text { fill: var(--faint-ink); }
 .plaque.is-dim text { fill: var(--ember); }
 .plaque.is-reading text { fill: var(--sunlight); }
 .plaque.glowing text { fill: var(--unused-light); }
 .unread, .read { stroke: #1a1524; stroke-width: 7; }
 .read { stroke: var(--sunlight); }
+
+/* Sizes are in the picture's units, so 28 is 10 screen pixels in a picture that's 360 wide. */
+@container (width < 600px) {
+  .need { font-size: 28px; }
+  .words { display: none; }
+  .figures { display: inline; }
+}
 
 @keyframes turn-page { to { transform: rotate(-150deg); } }
 @media (prefers-reduced-motion: reduce) { .is-reading .leaf { animation: none; } }

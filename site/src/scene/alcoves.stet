@@ -46,7 +46,7 @@ pub view Globe(desk: Desk) {
         stroke-dasharray="{percent_lit(desk)} 100"
         transform="rotate(-90)"
       />
-      <text class="need" y="7">"{reader.ticket.candles}"</text>
+      <text class="need" dy="0.35em">"{reader.ticket.candles}"</text>
     }
   </g>
 }
@@ -66,6 +66,7 @@ pub view Plaque(desk: Desk) {
         stroke-dasharray="{reader.pages_read()} {reader.ticket.book.pages}"
       />
     }
-    <text y="41">{desk.caption()}</text>
+    <text class="words" y="41">{desk.caption()}</text>
+    <text class="figures" y="48">{desk.figures()}</text>
   </g>
 }

@@ -62,3 +62,59 @@ test "light on an empty alcove doesn't keep the day from beginning" {
   drag(tab, point(452.0, 162.0), quills_globe)
   expect card(tab, 3) == ["Empty, lit by 15 candles"] and tab.is_visible("Pause")
 }
+
+fn expect_legible(tab: BrowserTab, count: Int) {
+  picture = tab.bounding_box(css("#vault"))
+  boxes = tab.bounding_boxes(css("#vault text"))
+  expect boxes.size == count
+  for i, box in boxes {
+    // A test can't ask for a font's size, but the box of 10-pixel type is 11 or 12 pixels high.
+    expect box.height.round() >= 12.0
+    expect picture.x <= box.x and box.x + box.width <= picture.x + picture.width
+    expect picture.y <= box.y and box.y + box.height <= picture.y + picture.height
+    expect not boxes[..i].any(other => other.overlaps(box))
+  }
+}
+
+test "on a phone either way up, all text in the vault is large, whole and clear of other text" {
+  set_time_limit(2m)
+  tab = open_vault()
+  (width, height) = each((390, 800), (844, 390))
+  tab.resize(width, height)
+  drag(tab, dawn_beam, middle_left_globe)
+  expect tab.texts(css(".plaque")) == ["0/15", "0/15", "60 candles"]
+  expect_legible(tab, 5)
+
+  tab.click("Begin")
+  wait(17s)
+  aim(tab, middle_left_globe)
+  expect tab.texts(css(".plaque")) == ["0/15", "0/15", "80/10", "0/20"]
+  expect card(tab, 2)[3] == "Will need 10, has 80 candles"
+  expect_legible(tab, 8)
+
+  wait(28s)
+  aim(tab, wims_globe)
+  expect tab.count(css(".sitter")) == 6 and card(tab, 0)[3] == "Reading by 109 candles"
+  expect tab.texts(css(".plaque")) == ["109/15", "0/15", "0/10", "0/20", "0/20", "0/10"]
+  expect_legible(tab, 12)
+}
+
+test "on a laptop, the vault keeps its words, at their small size" {
+  tab = open_vault()
+  tab.resize(1366, 800)
+  expect tab.texts(css("#vault text")) == [
+    "15",
+    "Needs 15 candles",
+    "15",
+    "Needs 15 candles",
+    "Mirrors turn the beam",
+    "Panes split it in two",
+  ]
+
+  // The picture is 948 pixels wide, so these are set at 19, 14 and 11 pixels.
+  for (selector, low, high) in [
+    (".need", 20.5, 23.5), (".words", 15.5, 17.5), (".caption", 11.5, 14.5),
+  ] {
+    expect tab.bounding_boxes(css(selector)).all(box => low < box.height < high)
+  }
+}

@@ -15,3 +15,6 @@
 .stalk { stroke: #8a6a2f; stroke-width: 2; stroke-dasharray: 2 5; stroke-linecap: round; }
 .handle circle { fill: #241a10; stroke: var(--brass); stroke-width: 4; }
 .handle.active circle { fill: #fff; }
+
+/* On a phone, there's no room for labels that are large enough to read. */
+@container (width < 600px) { .caption { display: none; } }
