@@ -1,4 +1,5 @@
 // Daylight for the Vault: a game about relaying one sunbeam among the readers of a buried library.
+import router
 import widgets/dialog
 import widgets/toasts
 import ./chime { SoundButton }
@@ -10,6 +11,17 @@ import ./keys
 import ./ledger { Ledger }
 import ./scene/stage { Stage }
 import ./vaults { VaultPicker }
+
+// No button starts a day in progress over, or leaves its vault, until the keeper has said yes.
+claim before game.give_up() {
+  dialog.confirm returned true or game.is_in_progress returned false
+}
+
+claim before router.push(_) {
+  dialog.confirm returned true or game.is_in_progress returned false
+}
+
+claim never uses game.start_over except [game.give_up, game.follow_address]
 
 view Page() {
   <main class="dark" on.keydown={keys.press(event)}>

@@ -65,11 +65,17 @@ fn start_over() {
   keys.put_down()
 }
 
+fn is_in_progress() -> Bool {
+  claim result == (@phase is :running | :paused)
+
+  @phase is :running | :paused
+}
+
 // Pauses a day that's in progress, and asks the keeper. At dawn and at dusk, nothing is asked.
 pub fn may_give_up(question: Str, accept: Str) -> Bool {
-  pause()
-  if @phase != :paused { return true }
+  if not is_in_progress() { return true }
 
+  pause()
   @is_asking = true
   is_sure =
     await dialog.confirm(question, detail: cost_of_giving_up, accept: accept, decline: "Stay")
@@ -80,8 +86,12 @@ pub fn may_give_up(question: Str, accept: Str) -> Bool {
 pub action play_again() {
   skip if running
 
-  if await may_give_up("Start the day over?", "Start over") { start_over() }
+  if await may_give_up("Start the day over?", "Start over") { give_up() }
 }
+
+// This has its own name so that app.stet's claims can tell it from following the address, where
+// the browser does the asking.
+fn give_up() { start_over() }
 
 task follow_address {
   restart on vaults.number
@@ -91,6 +101,7 @@ task follow_address {
 
 pub fn run() {
   claim identical(@day, old @day)
+  claim if old @is_asking { @phase == old @phase }
 
   if @is_asking { return }
 

@@ -31,8 +31,9 @@ const page_commands: List<Command<Move>> = [
   Command { id: :help, label: "Show this help", keys: "?" },
 ]
 
-// The help lists these, and describes the picks in one sentence.
-pub const listed = glass_commands + page_commands
+// The help lists these, and describes the picks in one sentence. They never change, but as a
+// constant they'd stall app.stet's proofs, which can't show again that each one's keys are valid.
+pub var listed = glass_commands + page_commands
 
 const picks: List<Command<Move>> = List.filled_by(glass_count, id => {
   Command { id: Move.pick(id), label: "Pick a glass", keys: "{id + 1}" }

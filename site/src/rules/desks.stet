@@ -38,7 +38,11 @@ pub fn survey(day: Day, legs: [Leg]) -> List<Desk> {
   })
 }
 
-pub fn Desk.candles(self) -> Int { @light / candle }
+pub fn Desk.candles(self) -> Int {
+  claim if @light >= 0 { 100 * result <= @light < 100 * (result + 1) }
+
+  @light / candle
+}
 
 pub fn Desk.status(self) -> Status {
   // The whole candles that are shown never disagree with whether someone can read.
@@ -52,7 +56,11 @@ pub fn Desk.status(self) -> Status {
 }
 
 // Whether the globe shows light that nobody is seated to use.
-pub fn Desk.is_glowing(self) -> Bool { @status() is :vacant | :arriving and @candles() >= 1 }
+pub fn Desk.is_glowing(self) -> Bool {
+  claim result == (@light >= 100 and not (@reader is some(reader) and reader.visit == :seated))
+
+  @status() is :vacant | :arriving and @candles() >= 1
+}
 
 pub fn Desk.caption(self) -> Text {
   needed = @reader?.ticket.candles else 0
