@@ -30,6 +30,7 @@ The page asks before you start a day over, leave it or reload. While "Start the 
 - A day isn't saved, and doesn't outlast a reload.
 - Nothing is asked before you leave the dawn's glass, or an unsaved picture at dusk. "Play again" acts at once.
 - Crowded glass may lose light, by the limits under "Only spent light vanishes".
+- The vault's text is under 10 screen pixels in a picture that's under 360 wide. Between 600 and about 830, its smallest words are too.
 - The ledger doesn't list finished titles by day. Each is announced for three seconds, shows when a mouse rests on the shelf, and is listed at dusk.
 
 ## The rules, and what's proved
@@ -42,15 +43,17 @@ The proofs hold for any arrangement of glass, for calls that return. Those about
 
 **Any wall or body stops a ray.** It's proved that no ray goes past the distance at which it meets a wall, a globe, a reader, or any hung glass but the one that it starts on, and that it does meet whatever it's said to end on. Working out that distance and the angle of a bounce is floating-point geometry, which is only tested. So are the outlines of the walls, the bodies and the glass, and that no light leaks where a glass lies flush with something.
 
-**The traced rays alone decide who can read.** It's proved that in each step of the day, a reader gains reading time just when they're seated and the rays on their own globe add up to what they need, and that nobody leaves their seat with a book unfinished. The light that's worked out for an alcove's caption is proved to be that same sum. It's also proved that an alcove has one reader at a time, who is the one that its caption is about, and that the next sets out once they're due and those ahead have finished, and sits down nine seconds later.
+**The traced rays alone decide who can read.** It's proved that in each step of the day, a reader gains reading time just when they're seated and the rays on their own globe add up to what they need, and that nobody leaves their seat with a book unfinished. The light that's worked out for an alcove is proved to be that same sum whether or not anyone is there, and so is the rounding down to whole candles. It's proved that a globe counts as glowing just when it has a whole candle and nobody is seated. The captions' words are only tested. It's also proved that an alcove has one reader at a time, who is the one that its caption is about, and that the next sets out once they're due and those ahead have finished, and sits down nine seconds later.
 
 **Every mirror slips.** It's proved that each step of the day turns every hung mirror and pane at its own rate, and leaves those in the rack alone. That the rate is between 0.03 and 0.07 degrees a second is checked whenever a glass is made.
 
 **Each finished book counts once.** It's proved that the tally holds each reader who has reached their last page exactly once, that nobody finishes again, and that no two readers have the same book.
 
-**Pages are never lost in the dark.** It's proved that no step of the day lowers anyone's page count, and any method that's added to `Day` has to prove the same. It's also proved that the pointer and each key's command can only move and turn glass, that pausing and going on leave the day as it was, and that glass can't be rearranged in a pause or at dusk. These last proofs rest on Stet's experimental model of a page, and are about functions in game.stet, hand.stet and keys.stet. That the buttons, events and tasks call the right ones is only tested, as is that the clock stops in a pause and while the help is open. Starting over, or going to another vault, begins a new day with no pages read. That the page asks before you leave a day is only tested.
+**Pages are never lost in the dark.** It's proved that no step of the day lowers anyone's page count, and any method that's added to `Day` has to prove the same. It's also proved that the pointer and each key's command can only move and turn glass, that pausing and going on leave the day as it was, and that glass can't be rearranged in a pause or at dusk. These last proofs rest on Stet's experimental model of a page, and are about functions in game.stet, hand.stet and keys.stet. That the buttons, events and tasks call the right ones is only tested, as is that the clock stops in a pause and while the help is open. Starting over, or going to another vault, begins a new day with no pages read.
 
-The rest is only tested: the sun's course, aiming, where the pointer and the keys put the glass, the tips, the seeding, the best tallies, the picture and percentages at dusk, and that the page draws what the rules work out. No test listens to the chime.
+**No button throws away a day until you've said yes.** It's proved, by the same model of a page, that a button starts the day over or opens another vault only after a yes, or after finding that it's dawn or dusk. That covers buttons that are added later, if they go through `game.start_over` or `router.push`. It's also proved that the function that resumes the day does nothing while the page is waiting for an answer. It's only tested that a yes acts, that a no loses nothing, that the clock and the keys stop while a question is open, and that the browser asks at Back, Forward or a reload.
+
+The rest is only tested: the sun's course, aiming, where the pointer and the keys put the glass, the tips, the seeding, the best tallies, the picture and percentages at dusk, the size and fit of the text at 390 by 800, 844 by 390 and 1366 by 800, and that the page draws what the rules work out. No test listens to the chime, or judges the color of a glow.
 
 ## The code
 
