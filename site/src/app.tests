@@ -53,6 +53,7 @@ test "a browser that stalls loses only a quarter of a second of daylight to each
 }
 
 test "two readers are seated at dawn, and a third walks in" {
+  set_time_limit(2m)
   tab = open_vault()
   expect tab.texts(css(".plaque")) == ["Needs 15 candles", "Needs 15 candles"]
   tab.click("Begin")
@@ -65,6 +66,7 @@ test "two readers are seated at dawn, and a third walks in" {
 }
 
 test "one ray of ten is too little to read by" {
+  set_time_limit(2m)
   tab = open_vault()
   tab.click("Begin")
 

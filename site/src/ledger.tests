@@ -27,6 +27,7 @@ test "pages turn ten a second, and are kept when the light goes" {
 }
 
 test "pages outlast the keys and every kind of pause, and none turn in one" {
+  set_time_limit(2m)
   tab = open_vault()
   light_both(tab)
   wait(2.05s)

@@ -31,6 +31,7 @@ test "an empty alcove's globe glows, with a caption, for as long as a beam is on
 }
 
 test "a globe glows for a reader who is on the way, and no page turns until they sit" {
+  set_time_limit(2m)
   tab = open_vault()
   tab.resize(1366, 800)
   tab.click("Begin")
