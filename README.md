@@ -1,6 +1,6 @@
 # Daylight for the Vault
 
-A game in HTML and SVG. You tend the mirrors in a buried library with one shaft to the sky, and have a three-minute day to help eighteen readers finish their books. The sun moves, the glass slips, and readers walk through your beams. Dusk brings a tally, and a long exposure of where the light fell, which you can save.
+A game in HTML and SVG. You tend the mirrors in a buried library with one shaft to the sky, and have a week of three-minute days to get 36 books finished, as soon as you can. The sun moves, clouds pass, the glass slips, and readers walk through your beams. Each dusk brings a tally, and a long exposure of where the light fell, which you can save.
 
     stet run --watch    # serves it at http://127.0.0.1:8080
     stet prove
@@ -15,20 +15,36 @@ It's written in Stet, and needs Node 22.15 or later. Stet's pages are experiment
 - **Move** a mirror or a pane by dragging it. Drag it below the floor to put it away.
 - **By keyboard,** 1 to 9 pick a glass, the arrows move it, A and D turn it, P pauses, and ? lists the rest.
 
-The sun waits at dawn, until the first two readers are lit or you press Begin. A pause freezes the glass too, and hiding the tab pauses. Stone, globes and people stop light, but the iron galleries and the furniture don't. Readers never give up, though each keeps the next out of their alcove.
+The sun waits at dawn until you press Begin or P, or on Monday, until the first two readers are lit. A pause freezes the glass too, and hiding the tab pauses. Stone, globes and people stop light, but the iron galleries and the furniture don't. Readers never give up, though each keeps the next out of their alcove.
 
 A globe shows its light even when nobody is seated, so you can aim ahead. With at least one whole candle on it, it glows pale blue and its alcove stays dark. Its card and caption say "Empty, lit by 60 candles", or "Will need 10, has 80 candles" while a reader is on the way. Candles are rounded down.
 
 Where the picture is under 600 pixels wide, as on a phone, its text is set larger and the rack has no labels. A caption shrinks to the candles that a reader has and needs, as in "12/20", or to "60 candles" under an empty alcove. The cards keep the full words.
 
-A vault's number seeds its alcoves, readers and slipping, so `/?vault=7` is the same for everyone. Anything but a number from 1 to 4294967295 opens vault 1. The browser keeps your best tally for each vault.
+A vault's number seeds its alcoves, readers, clouds and slipping, so `/?vault=7` is the same for everyone. Anything but a number from 1 to 4294967295 opens vault 1.
 
-The page asks before you start a day over, leave it or reload. While "Start the day over?" or "Leave before dusk?" is open, the sun stands still, and no key resumes the day or moves a glass. Any answer but yes leaves the day paused, just as it was.
+The page asks before you start a day or a week over, or leave or reload in the middle of a day. While a question is open, the sun stands still, and no key runs the day or moves a glass. Any answer but yes leaves everything as it was, with a day that had begun paused.
+
+## The week
+
+**The list.** Each alcove has six readers in a fixed order, who need 10 to 40 candles and have 120 to 228 pages. No name or title comes twice. Each day, Monday to Friday, an alcove gets its first three unfinished readers, or as many as remain. Its card counts those who are left this week, and names the next who has yet to set out today.
+
+**Mornings.** On Monday, two readers are seated at dawn, and another is due every eight seconds. From Tuesday, each alcove's first reader is seated at dawn, and the others set out as soon as the one ahead finishes. They return with the same book and need, and all that they'd read, even part of a page. The glass starts as on Monday, and the forecast replaces the tips.
+
+**Clouds.** Tuesday has one cloudy hour, Wednesday two, Thursday three and Friday four. They're different whole hours between 8 am and 4 pm, and are marked on the day's bar. In one, the sun gives half its usual candles, rounded down.
+
+**Dusk** comes at 6 pm, or at once when all the day's readers have finished, which ranks "A second sun". Its tally, pages read, picture and percentages cover that day alone. Begun books are listed with their whole progress, even if nobody opened them that day.
+
+**The week ends** with the 36th book, or at Friday's dusk. Each vault keeps its best day's tally, and its best week that has ended: more books win, and between two full weeks the earlier finish does. "Start the week over" is offered at midweek dusks, and from Tuesday at dawn and in a pause. It keeps both bests.
+
+**Saving.** The browser saves each vault's week at every dusk. Reloading, coming back or starting the day over gives the morning of the first day that hasn't reached dusk, or a new Monday if the week has ended or can't be read.
+
+**Two tabs.** A day is kept only if the saved week still leads to the morning that it began from. So of two tabs that play the same day, the first to reach dusk counts. The other says that its day wasn't kept, and that day counts toward neither best. The button at dusk always goes on from the saved week, so if another tab has begun a new one, "Play again" becomes "On to Tuesday".
 
 ## Limits
 
-- A day isn't saved, and doesn't outlast a reload.
-- Nothing is asked before you leave the dawn's glass, or an unsaved picture at dusk. "Play again" acts at once.
+- A day isn't saved until its dusk, and doesn't outlast a reload before then.
+- Nothing is asked before you leave the dawn's glass, or an unsaved picture at dusk. "On to Tuesday" and "Play again" act at once.
 - Crowded glass may lose light, by the limits under "Only spent light vanishes".
 - The vault's text is under 10 screen pixels in a picture that's under 360 wide. Between 600 and about 830, its smallest words are too.
 - The ledger doesn't list finished titles by day. Each is announced for three seconds, shows when a mouse rests on the shelf, and is listed at dusk.
