@@ -3,7 +3,6 @@ import icons { Icon }
 import ./game
 import ./rules/advice
 import ./rules/desks { Desk }
-import ./rules/roster { reader_count }
 import ./rules/sun
 import ./shelf { Shelf }
 
@@ -17,8 +16,8 @@ pub view Ledger() {
     }
   </p>
   <div>
-    <h2 class="count">"{game.tally.size} of {reader_count} books finished"</h2>
-    <Shelf tally={game.tally}/>
+    <h2 class="count">"{game.tally.size} of {game.day.readers.size} books finished"</h2>
+    <Shelf tally={game.tally} reader_count={game.day.readers.size}/>
   </div>
   <ul class="desks" aria-label="Alcoves">
     for desk in game.all_desks { <Card desk={desk}/> }

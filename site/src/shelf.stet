@@ -1,8 +1,7 @@
 // The finished books, standing in the order in which they were finished.
 import ./rules/reading { Reader }
-import ./rules/roster { reader_count }
 
-pub view Shelf(tally: List<Reader>) {
+pub view Shelf(tally: List<Reader>, reader_count: Int) {
   <div class="shelf" aria-hidden="true">
     for reader in tally key reader.ticket.name {
       book = reader.ticket.book

@@ -4,7 +4,6 @@ import icons { Icon }
 import extra/data_table
 import ../game
 import ../rules/reading { Reader }
-import ../rules/roster { reader_count }
 import ../rules/sun
 import ../shelf { Shelf }
 import ../vaults
@@ -24,9 +23,9 @@ pub view Tally() {
   live pages = game.day.readers.sum(reader => reader.pages_read())
 
   <div>
-    <h2 tabindex="-1" autofocus>"{game.tally.size} of {reader_count} books finished"</h2>
+    <h2 tabindex="-1" autofocus>"{game.tally.size} of {game.day.readers.size} books finished"</h2>
     <p class="rank">"{rank(game.tally.size)} · {@pages.with_noun("page", "pages")} read"</p>
-    <Shelf tally={game.tally}/>
+    <Shelf tally={game.tally} reader_count={game.day.readers.size}/>
   </div>
   <Shares/>
   <div class="choices">

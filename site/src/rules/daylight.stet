@@ -49,6 +49,7 @@ pub spec fn only_glass_moved(now: Day, was: Day) -> Bool {
     and every i, glass in was.glasses { glassware.is_same_piece(now.glasses[i], glass) }
 }
 
+// A vault's Monday, at dawn.
 pub fn Day.new(seed: Int) -> Day {
   claim result.time == 0 and every reader in result.readers { reader.time_read == 0 }
 
@@ -60,6 +61,9 @@ pub fn Day.new(seed: Int) -> Day {
   readers = roster.tickets(edit rng, vault).map(ticket => Reader(ticket))
   Day { time: 0, vault, readers, glasses: glassware.full_set(edit rng) }
 }
+
+// Any day of the week, at dawn. The vault and the glass are as on Monday.
+pub fn Day.with_readers(seed: Int, readers: List<Reader>) -> Day { Day { ..Day(seed), readers } }
 
 pub fn Day.is_over(self) -> Bool { @time == sun.dusk }
 

@@ -1,6 +1,7 @@
 import ./aiming
 import ./geometry { Vector, point }
 import ./grips
+import ./keeper { relay_to }
 
 // The first mirror is set to throw the dawn on the upper left globe.
 fn lit_day(seed: Int) -> Day {
@@ -175,23 +176,6 @@ test "any two glasses that overlap in one line share out the sun as if they were
   are_panes = [first, second].all(id => day.glasses[id].silvering == :pane)
   expect passed.sum(leg => leg.landed()) == if are_panes { 10 * (150 + 38) } else { 0 }
   expect landed.sum(leg => leg.landed()) > 10 * (600 - 20)
-}
-
-// Sends the whole beam to one alcove, by way of three mirrors.
-fn relay_to(edit day: Day, alcove: masonry.Alcove) {
-  middle_ray = sun.beam(day.time)[5]
-  lower = alcove.spot(-130.0, 52.0)
-  stops = [
-    middle_ray.from + middle_ray.heading * 150.0,
-    point(lower.x, 215.0),
-    lower,
-    alcove.globe(),
-  ]
-  for edit glass in day.glasses { glass.stow() }
-  for id in 0..3 {
-    day.glasses[id].hang(stops[id])
-    aiming.aim(edit day, id, stops[id + 1])
-  }
 }
 
 test "a keeper who never splits the beam finishes some books, but far from all" {

@@ -35,9 +35,15 @@ pub type Reader {
   // A book counts as finished just when its last page has been read.
   claim (@visit is :finished(_)) == (@time_read == @ticket.book.reading_time())
 
-// Those who are due at dawn are already in their seats.
-pub fn Reader.new(ticket: Ticket) -> Reader {
-  Reader { ticket, visit: if ticket.due == 0 { :seated } else { :expected }, time_read: 0 }
+// Those who are due at dawn, and first in line for their alcove, are already in their seats.
+pub fn Reader.new(ticket: Ticket, time_read: Int = 0, is_first: Bool = true) -> Reader {
+  require 0 <= time_read < ticket.book.reading_time()
+
+  Reader {
+    ticket,
+    visit: if ticket.due == 0 and is_first { :seated } else { :expected },
+    time_read,
+  }
 }
 
 pub fn Reader.pages_read(self) -> Int {

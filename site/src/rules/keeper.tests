@@ -1,0 +1,46 @@
+// A keeper's moves, which the tests of the rules share.
+import ./aiming
+import ./daylight { Day }
+import ./geometry { point }
+import ./masonry
+import ./sun
+
+// Sends the whole beam to one alcove, by way of three mirrors.
+pub fn relay_to(edit day: Day, alcove: masonry.Alcove) {
+  middle_ray = sun.beam(day.time)[5]
+  lower = alcove.spot(-130.0, 52.0)
+  stops = [
+    middle_ray.from + middle_ray.heading * 150.0,
+    point(lower.x, 215.0),
+    lower,
+    alcove.globe(),
+  ]
+  for edit glass in day.glasses { glass.stow() }
+  for id in 0..3 {
+    day.glasses[id].hang(stops[id])
+    aiming.aim(edit day, id, stops[id + 1])
+  }
+}
+
+// Keeps the whole beam on one alcove for some milliseconds, or until the day is over.
+pub fn tend(edit day: Day, alcove: Int, milliseconds: Int) {
+  end = day.time + milliseconds
+  while day.time < end and not day.is_over() {
+    relay_to(edit day, copy day.vault.alcoves[alcove])
+    day.advance(min(1000, end - day.time))
+  }
+}
+
+pub fn wait_for_dusk(edit day: Day) {
+  for edit glass in day.glasses { glass.stow() }
+  day.advance(sun.dusk)
+}
+
+// Vault 1's Monday, on which Quill finishes and Wim gets to 222 of 224 pages, and half of the next.
+pub fn short_monday() -> Day {
+  var day = Day(1)
+  tend(edit day, 0, 22_250)
+  tend(edit day, 1, 22_000)
+  wait_for_dusk(edit day)
+  day
+}

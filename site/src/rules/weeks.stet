@@ -1,0 +1,80 @@
+// One week in one vault, as it stands overnight: who is on the list, and how far each has read.
+import random
+import ./daylight { Day }
+import ./reading { Reader, Ticket }
+import ./roster { reader_count }
+import ./sun { Time }
+import ./weekdays { Weekday, day_count }
+
+const readers_to_an_alcove_each_day = 3
+
+pub type Bookmark = unfinished(time_read: Int) | finished(on: Weekday, at: Time)
+pub data Entry { ticket: Ticket, bookmark: Bookmark }
+
+pub fn Entry.is_finished(self) -> Bool { @bookmark is :finished(_, _) }
+
+// An alcove's entries are in the order in which its readers come.
+pub type Week {
+  pub readonly seed: Int,
+  pub readonly days_played: Int,
+  pub readonly entries: List<Entry>,
+}
+
+pub fn Week.new(seed: Int) -> Week {
+  monday = Day(seed)
+
+  // Each day has one of the seed's streams, and this is the next, so Monday's is left alone.
+  var rng = random.stream(seed, day_count)
+  tickets =
+    monday.readers.map(reader => reader.ticket) + roster.later_tickets(edit rng, monday.vault)
+  entries = tickets.map(ticket => Entry { ticket, bookmark: :unfinished(0) })
+  Week { seed, days_played: 0, entries }
+}
+
+pub fn Week.books(self) -> Int { @entries.count(entry => entry.is_finished()) }
+pub fn Week.is_over(self) -> Bool { @books() == reader_count or @days_played == day_count }
+
+// The first day that hasn't reached dusk.
+pub fn Week.today(self) -> Weekday {
+  require @days_played < day_count
+
+  Weekday.all[@days_played]
+}
+
+pub fn Week.morning(self) -> Day {
+  require not @is_over()
+
+  var readers = List<Reader>()
+  for entry in @entries {
+    :unfinished(time_read) = entry.bookmark else continue
+    ahead = readers.count(reader => reader.ticket.alcove.id == entry.ticket.alcove.id)
+    if ahead >= readers_to_an_alcove_each_day { continue }
+
+    // Only Monday's readers keep to a timetable.
+    due = if @days_played == 0 { entry.ticket.due } else { 0 }
+    readers.push(Reader(Ticket { ..entry.ticket, due }, time_read, is_first: ahead == 0))
+  }
+
+  Day.with_readers(@seed, readers)
+}
+
+// The week once `day`, which began as its morning, has reached dusk.
+pub fn Week.after(self, day: Day) -> Week {
+  require not @is_over()
+
+  entries = @entries.map(entry => {
+    reader = day.readers.first_where(reader => reader.ticket.book.title == entry.ticket.book.title)
+      else return entry
+    Entry { ..entry, bookmark: bookmark_of(reader, @today()) }
+  })
+
+  Week { seed: @seed, days_played: @days_played + 1, entries }
+}
+
+fn bookmark_of(reader: Reader, today: Weekday) -> Bookmark {
+  if reader.finished_at() is some(at) {
+    :finished(today, at)
+  } else {
+    :unfinished(reader.time_read)
+  }
+}

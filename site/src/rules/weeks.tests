@@ -1,0 +1,85 @@
+import ./keeper { short_monday, tend, wait_for_dusk }
+import ./masonry { AlcoveId }
+
+fn names_in(day: Day, alcove: Int) -> List<Text> {
+  day.readers.filter(reader => reader.ticket.alcove.id == alcove).map(reader => reader.ticket.name)
+}
+
+test "a week has 36 different readers and books, six to an alcove" (seed: u16) {
+  tickets = Week(seed).entries.map(entry => entry.ticket)
+  expect tickets.size == 36
+  expect Set.of(tickets.map(ticket => ticket.name)).size == 36
+  expect Set.of(tickets.map(ticket => ticket.book.title)).size == 36
+  for alcove in 0..6 {
+    expect tickets.count(ticket => ticket.alcove.id == alcove) == 6
+  }
+
+  expect tickets.all(ticket => 10 <= ticket.candles <= 40 and 120 <= ticket.book.pages <= 228)
+}
+
+test "a week's Monday is the day that the vault has always had" (seed: u16) {
+  expect Week(seed).morning() == Day(seed)
+}
+
+// A saved week means nothing unless its vault's list stays the same.
+expect Week(1).entries.filter(entry => entry.ticket.alcove.id == 0).map(entry => entry.ticket.name)
+  == ["Wim", "Hugo", "Yara", "Xena", "Dalia", "Oren"]
+
+test "on Tuesday, each alcove's first unfinished reader is seated, with all that they'd read" {
+  week = Week(1).after(short_monday())
+  day = week.morning()
+  expect week.today() == :tuesday and week.books() == 1 and day.readers.size == 18
+  expect List.filled_by(6, alcove => day.reader_in(alcove)?.ticket.name else "")
+    == ["Wim", "Cleo", "Vesna", "Farid", "Pim", "Odile"]
+  expect day.readers.count(reader => reader.visit == :seated) == 6
+  expect names_in(day, 0) == ["Wim", "Hugo", "Yara"] and names_in(day, 1)[..2] == ["Cleo", "Jun"]
+  expect day.readers[0].time_read == 22_250
+  expect day.time == 0 and day.glasses == Day(1).glasses
+}
+
+test "from Tuesday, a reader sets out as soon as the one ahead finishes" {
+  var day = Week(1).after(short_monday()).morning()
+  tend(edit day, 0, 150)
+  expect day.tally().map(reader => reader.ticket.name) == ["Wim"]
+  day.advance(1)
+  expect day.reader_in(0)?.ticket.name == "Hugo" and day.reader_in(0)?.visit == :arriving(151)
+  day.advance(9000)
+  expect day.reader_in(0)?.visit == :seated
+}
+
+type Plan = List<(AlcoveId, u8)> where it.size <= 3
+
+test "whatever is lit, each morning agrees with a plain list of what everyone has read" (
+  seed: u8,
+  plans: [Plan; 5],
+) {
+  set_time_limit(2m)
+  var week = Week(seed), read = Map<Text, Int>(), finished = List<Text>()
+  tickets = week.entries.map(entry => entry.ticket)
+  for plan in plans {
+    expect not week.is_over()
+    var day = week.morning()
+    for alcove in 0..6 {
+      left = tickets.filter(ticket => ticket.alcove.id == alcove and not finished.has(ticket.name))
+      expect names_in(day, alcove) == left[..min(3, left.size)].map(ticket => ticket.name)
+    }
+
+    for reader in day.readers {
+      (name, book, candles) = (reader.ticket.name, reader.ticket.book, reader.ticket.candles)
+      expect reader.time_read == (read.get(name) else 0)
+      expect tickets.any(it => it.name == name and it.book == book and it.candles == candles)
+    }
+
+    for (alcove, time) in plan { tend(edit day, alcove, 30_000 + 217 * Int(time)) }
+    wait_for_dusk(edit day)
+    for reader in day.readers {
+      read[reader.ticket.name] = reader.time_read
+      if reader.pages_left() == 0 { finished.push(reader.ticket.name) }
+    }
+
+    week = week.after(day)
+    expect week.books() == finished.size and Set.of(finished).size == finished.size
+  }
+
+  expect week.is_over()
+}
