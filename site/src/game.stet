@@ -45,6 +45,7 @@ pub live is_open = @phase is :dawn | :running
 // Other files change the day through here, and only what they do to its glass is kept.
 pub fn rearrange(change: fn(edit Day)) {
   claim identical((@day.time, @day.vault, @day.readers), old (@day.time, @day.vault, @day.readers))
+  claim identical(@day.weather, old @day.weather)
   claim if old @phase is :paused | :dusk { identical(@day, old @day) }
 
   if not @is_open { return }

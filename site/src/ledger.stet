@@ -28,7 +28,7 @@ view Hour() {
   <div class="hour">
     <div>
       <p class="clock" role="timer">{sun.clock(game.day.time)}</p>
-      <p class="sunlight">"The sun gives {sun.candles(game.day.time)} candles"</p>
+      <p class="sunlight">"The sun gives {game.day.sunlight()} candles"</p>
     </div>
     <button on.click={game.toggle_pause()}>
       <Icon name={if game.phase == :running { icons.pause } else { icons.play }}/>

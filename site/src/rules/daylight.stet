@@ -6,11 +6,13 @@ import ./optics { Leg, Obstacle, candle, light_on }
 import ./reading { Reader }
 import ./roster
 import ./sun { Time }
+import ./weather { Weather }
 
 // Other files may rearrange the glass, but only `advance` changes the time or a reader.
 pub type Day {
   pub readonly time: Time,
   pub readonly vault: Vault,
+  pub readonly weather: Weather,
   pub readonly readers: List<Reader>,
   pub glasses: List<Glass>,
 }
@@ -45,6 +47,7 @@ pub spec fn keeps_progress(now: [Reader], was: [Reader]) -> Bool {
 // Whether the two differ in nothing but where the glass is, and how it's aimed.
 pub spec fn only_glass_moved(now: Day, was: Day) -> Bool {
   identical((now.time, now.vault, now.readers), (was.time, was.vault, was.readers))
+    and identical(now.weather, was.weather)
     and now.glasses.size == was.glasses.size
     and every i, glass in was.glasses { glassware.is_same_piece(now.glasses[i], glass) }
 }
@@ -59,13 +62,18 @@ pub fn Day.new(seed: Int) -> Day {
   var rng = random.new(seed)
   vault = masonry.carve(edit rng)
   readers = roster.tickets(edit rng, vault).map(ticket => Reader(ticket))
-  Day { time: 0, vault, readers, glasses: glassware.full_set(edit rng) }
+  Day { time: 0, vault, weather: Weather {}, readers, glasses: glassware.full_set(edit rng) }
 }
 
 // Any day of the week, at dawn. The vault and the glass are as on Monday.
-pub fn Day.with_readers(seed: Int, readers: List<Reader>) -> Day { Day { ..Day(seed), readers } }
+pub fn Day.at_dawn(seed: Int, weather: Weather, readers: List<Reader>) -> Day {
+  Day { ..Day(seed), weather, readers }
+}
 
 pub fn Day.is_over(self) -> Bool { @time == sun.dusk }
+
+// The candles that the sun gives at this moment, clouds included.
+pub fn Day.sunlight(self) -> Size { @weather.candles(@time) }
 
 fn Day.bodies(self) -> List<Obstacle> {
   @readers.flat_map(reader => reader.body(@time)).map(shape => Obstacle { shape, surface: :body })
@@ -90,9 +98,9 @@ fn Day.scene(self) -> List<Obstacle> {
 // Every ray of light in the vault at this moment.
 pub fn Day.legs(self) -> List<Leg> {
   // No light is made, and none vanishes unless it's too faint or has bounced too often.
-  claim result.sum(leg => leg.landed()) <= sun.candles(@time) * candle
+  claim result.sum(leg => leg.landed()) <= @sunlight() * candle
   claim result.sum(leg => leg.landed()) + result.sum(leg => optics.dropped(leg))
-    == sun.candles(@time) * candle
+    == @sunlight() * candle
 
   // No ray goes through stone, a globe, a reader or a glass.
   claim every leg in result { optics.is_unobstructed(leg, @vault.obstacles()) }
@@ -113,16 +121,16 @@ pub fn Day.legs(self) -> List<Leg> {
   // No ray stops or starts in thin air.
   claim every leg in result { optics.meets_its_end(leg, @scene()) }
   claim every leg in result {
-    (any ray in sun.beam(@time) { identical(leg.ray, ray) })
+    (any ray in sun.beam(@time, @sunlight()) { identical(leg.ray, ray) })
       or optics.is_relayed(leg.ray, result, @scene())
   }
 
-  optics.trace_rays(sun.beam(@time), @scene())
+  optics.trace_rays(sun.beam(@time, @sunlight()), @scene())
 }
 
 // However the glass is set, the six globes together get no more than the sun gives.
 pub proof fn globes_share_one_sun(day: Day) {
-  claim on_all_globes(day.legs()) <= sun.candles(day.time) * candle
+  claim on_all_globes(day.legs()) <= day.sunlight() * candle
 
   no_leg_counts_twice(day.legs())
 }
@@ -156,7 +164,7 @@ fn Day.is_next_in_line(self, index: Int) -> Bool {
 // Lets some milliseconds pass, under the light as it is now.
 pub fn Day.advance(edit self, milliseconds: Size) {
   claim @time == min(old @time + milliseconds, sun.dusk)
-  claim identical(@vault, old @vault)
+  claim identical((@vault, @weather), old (@vault, @weather))
   claim @readers.size == old @readers.size
   claim every i, was in old @readers { identical(@readers[i].ticket, was.ticket) }
 

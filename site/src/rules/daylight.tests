@@ -171,7 +171,7 @@ test "any two glasses that overlap in one line share out the sun as if they were
   // A mirror sends everything back. Two panes let 1/4 + 1/16 of each ray's 600 through, and a pane
   // in front loses only what has been halved to under a fifth of a candle.
   landed = day.legs().filter(leg => leg.landed() > 0)
-  sunward = sun.beam(0)[0].heading
+  sunward = sun.beam(0, 60)[0].heading
   passed = landed.filter(leg => leg.ray.heading.distance_to(sunward) < 1e-6)
   are_panes = [first, second].all(id => day.glasses[id].silvering == :pane)
   expect passed.sum(leg => leg.landed()) == if are_panes { 10 * (150 + 38) } else { 0 }

@@ -7,7 +7,7 @@ import ./sun
 
 // Sends the whole beam to one alcove, by way of three mirrors.
 pub fn relay_to(edit day: Day, alcove: masonry.Alcove) {
-  middle_ray = sun.beam(day.time)[5]
+  middle_ray = sun.beam(day.time, day.sunlight())[5]
   lower = alcove.spot(-130.0, 52.0)
   stops = [
     middle_ray.from + middle_ray.heading * 150.0,

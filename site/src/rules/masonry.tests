@@ -9,7 +9,7 @@ fn carved(seed: Int) -> Vault {
 expect carved(7) == carved(7) and carved(7) != carved(8)
 
 test "the whole beam clears the shaft all day" (seed: u16, time: sun.Time) {
-  for leg in trace_rays(sun.beam(time), carved(seed).obstacles()) {
+  for leg in trace_rays(sun.beam(time, sun.candles(time)), carved(seed).obstacles()) {
     expect leg.end == :stone and leg.to().y > 360.0
   }
 }

@@ -23,14 +23,16 @@ pub fn progress(time: Time) -> F64 { F64(time) / F64(dusk) }
 // How high the sun is, from 0 on the horizon to 1 at noon.
 pub fn altitude(time: Time) -> F64 { (pi * progress(time)).sin() }
 
+// What the sun gives when no cloud covers it.
 pub fn candles(time: Time) -> Size { 60 + (70.0 * altitude(time)).round().to_int_clamped(0, 70) }
 
-pub fn beam(time: Time) -> List<Ray> {
-  claim result.sum(ray => ray.light) == candles(time) * candle
+// The rays at `time`, which carry `strength` candles between them.
+pub fn beam(time: Time, strength: Size) -> List<Ray> {
+  claim result.sum(ray => ray.light) == strength * candle
   claim every ray in result { ray.leaving is none and ray.bounces == 0 }
 
   heading = direction(90.0 + widest_lean * (2.0 * progress(time) - 1.0))
-  light = candles(time) * candle / ray_count
+  light = strength * candle / ray_count
   List.filled_by(ray_count, i => {
     aside = (F64(i) - F64(ray_count - 1) / 2.0) * ray_spacing
     x = masonry.middle + (aside - pivot_depth * heading.x) / heading.y

@@ -4,6 +4,7 @@ import ./daylight { Day }
 import ./reading { Reader, Ticket }
 import ./roster { reader_count }
 import ./sun { Time }
+import ./weather
 import ./weekdays { Weekday, day_count }
 
 const readers_to_an_alcove_each_day = 3
@@ -55,7 +56,7 @@ pub fn Week.morning(self) -> Day {
     readers.push(Reader(Ticket { ..entry.ticket, due }, time_read, is_first: ahead == 0))
   }
 
-  Day.with_readers(@seed, readers)
+  Day.at_dawn(@seed, weather.forecast(@seed, @today()), readers)
 }
 
 // The week once `day`, which began as its morning, has reached dusk.

@@ -47,6 +47,20 @@ test "from Tuesday, a reader sets out as soon as the one ahead finishes" {
   expect day.reader_in(0)?.visit == :seated
 }
 
+test "in Tuesday's cloudy hour alone, the sun gives half, and the rays carry just that much" {
+  var day = Week(1).after(short_monday()).morning()
+  [cloudy_hour] = copy day.weather.cloudy_hours else panic("Tuesday has one cloudy hour")
+  clear = [103, 116, 125, 129, 129, 125, 116, 103]
+  cloudy = [51, 58, 62, 64, 64, 62, 58, 51]
+  for i in 0..8 {
+    day.advance((2 + i) * 15_000 + 7500 - day.time)
+    candles = if 2 + i == cloudy_hour { cloudy[i] } else { clear[i] }
+    expect day.sunlight() == candles
+    expect day.legs().filter(leg => leg.ray.leaving is none).sum(leg => leg.ray.light)
+      == 100 * candles
+  }
+}
+
 type Plan = List<(AlcoveId, u8)> where it.size <= 3
 
 test "whatever is lit, each morning agrees with a plain list of what everyone has read" (
