@@ -1,4 +1,5 @@
 // The days on which the library is open.
+import json { Json }
 
 pub table Weekday | label: Str {
   monday          | "Monday"
@@ -7,5 +8,7 @@ pub table Weekday | label: Str {
   thursday        | "Thursday"
   friday          | "Friday"
 }
+
+pub Weekday is Json
 
 pub const day_count = 5

@@ -1,4 +1,5 @@
 // One week in one vault, as it stands overnight: who is on the list, and how far each has read.
+import json { Json }
 import random
 import ./daylight { Day }
 import ./reading { Reader, Ticket }
@@ -10,6 +11,8 @@ import ./weekdays { Weekday, day_count }
 const readers_to_an_alcove_each_day = 3
 
 pub type Bookmark = unfinished(time_read: Int) | finished(on: Weekday, at: Time)
+pub Bookmark is Json
+
 pub data Entry { ticket: Ticket, bookmark: Bookmark }
 
 pub fn Entry.is_finished(self) -> Bool { @bookmark is :finished(_, _) }
@@ -77,5 +80,35 @@ fn bookmark_of(reader: Reader, today: Weekday) -> Bookmark {
     :finished(today, at)
   } else {
     :unfinished(reader.time_read)
+  }
+}
+
+// What's saved of a week. The rest follows from the vault's number.
+pub data SavedWeek { vault: Int, days_played: Int, bookmarks: List<Bookmark> }
+pub SavedWeek is Json
+
+pub fn Week.saved(self) -> SavedWeek {
+  bookmarks = @entries.map(entry => entry.bookmark)
+  SavedWeek { vault: @seed, days_played: @days_played, bookmarks }
+}
+
+// Returns none if the bookmarks don't fit the vault's list.
+pub fn restore(saved: SavedWeek) -> Week? {
+  if not (0 <= saved.days_played <= day_count) or saved.bookmarks.size != reader_count {
+    return none
+  }
+
+  blank = Week(saved.vault)
+  entries =
+    List.filled_by(reader_count, i => Entry { ..blank.entries[i], bookmark: saved.bookmarks[i] })
+  if not entries.all(entry => entry.is_possible(saved.days_played)) { return none }
+  Week { seed: saved.vault, days_played: saved.days_played, entries }
+}
+
+fn Entry.is_possible(self, days_played: Int) -> Bool {
+  match @bookmark {
+    :unfinished(time_read) =>
+      0 <= time_read < @ticket.book.reading_time() and (days_played > 0 or time_read == 0)
+    :finished(on, _) => Int(on) < days_played
   }
 }
