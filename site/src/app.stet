@@ -40,7 +40,7 @@ view Page() {
     </div>
     <Notice/>
     <aside class="ledger">
-      if game.phase == :dusk { <Tally/> } else { <Ledger/> }
+      if game.evening is some(evening) { <Tally evening={evening}/> } else { <Ledger/> }
       <VaultPicker/>
     </aside>
     <dialog.ConfirmDialog/>
@@ -55,7 +55,7 @@ view Notice() {
     <div class="notice">
       <p role="status">"The sun stands still."</p>
       <button class="primary" on.click={game.run()}>"Carry on"</button>
-      <button class="ghost" on.click={game.play_again()}>"Start the day over"</button>
+      <button class="ghost" on.click={game.go_to_morning()}>"Start the day over"</button>
     </div>
   }
 }

@@ -9,6 +9,8 @@ import ./rules/advice
 import ./rules/daylight { Day }
 import ./rules/desks { survey }
 import ./rules/exposures { Exposure }
+import ./rules/weeks { Week }
+import ./saved_weeks
 import ./vaults
 
 // At dawn the sun waits, so that the keeper can set out the glass.
@@ -19,7 +21,13 @@ const longest_step = 250
 
 pub const cost_of_giving_up = "Today's books won't be counted."
 
-pub var day = Day(vaults.number)
+// `week` is the saved week, which lacks the day if another tab had changed it since dawn.
+pub data Evening { week: Week, is_day_kept: Bool }
+
+// The week as it stood at this day's dawn.
+pub var week = saved_weeks.upcoming(vaults.number)
+pub var day = @week.morning()
+pub var evening: Evening? = none
 pub var phase = Phase.dawn
 pub var exposure = Exposure()
 
@@ -28,15 +36,21 @@ var is_asking = false
 
 tested claim if @is_asking { @phase != :running }
 
+pub live today = @week.today()
 pub live vault = @day.vault
 pub live legs = @day.legs()
 pub live all_desks = survey(@day, @legs)
 pub live tally = @day.tally()
 
-pub live dawn_tip: advice.Tip? = if @phase == :dawn {
+// The day that the saved week goes on with, which another tab can change.
+pub live next_weekday = saved_weeks.upcoming(@week.seed).today()
+
+pub live dawn_tip: advice.Tip? = if @phase != :dawn {
+  none
+} else if @today == :monday {
   advice.at_dawn(@day, @legs, @all_desks)
 } else {
-  none
+  advice.Tip { words: @day.weather.words() }
 }
 
 // Whether the glass can be moved.
@@ -54,15 +68,18 @@ pub fn rearrange(change: fn(edit Day)) {
   @day.glasses = changed.glasses
 }
 
-// The day begins by itself once everyone who came at dawn can read.
+// Monday begins by itself once everyone who came at dawn can read.
 pub fn begin_if_ready() {
   claim identical(@day, old @day)
 
+  if @today != :monday { return }
   if @phase == :dawn and @all_desks.all(desk => desk.status() is :vacant | :reading) { run() }
 }
 
+// Goes to the morning of the first day that hasn't reached dusk. It changes nothing that's saved.
 fn start_over() {
-  (@day, @exposure, @phase) = (Day(vaults.number), Exposure(), :dawn)
+  @week = saved_weeks.upcoming(vaults.number)
+  (@day, @exposure, @phase, @evening) = (@week.morning(), Exposure(), :dawn, none)
   keys.put_down()
 }
 
@@ -84,7 +101,7 @@ pub fn may_give_up(question: Str, accept: Str) -> Bool {
   is_sure
 }
 
-pub action play_again() {
+pub action go_to_morning() {
   skip if running
 
   if await may_give_up("Start the day over?", "Start over") { give_up() }
@@ -152,8 +169,13 @@ task keep_time {
     last_frame = now
   }
 
-  @phase = :dusk
-  records.enter(vaults.number, @tally.size)
+  end_day()
+}
+
+fn end_day() {
+  is_day_kept = saved_weeks.keep(@week, @day)
+  (@phase, @evening) = (:dusk, Evening { week: saved_weeks.latest(@week.seed), is_day_kept })
+  if is_day_kept { records.enter(@week.seed, @tally.size) }
 }
 
 task pause_when_hidden {

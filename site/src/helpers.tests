@@ -1,6 +1,9 @@
 // Steps and questions that the page tests share.
 import test_tabs { BrowserTab, css, open_tab, wait }
+import json
 import ./rules/geometry { Vector, point }
+import ./rules/keeper
+import ./rules/weeks { SavedWeek, Week }
 
 fn parse_point(text: Str) -> Vector {
   [some(x), some(y)] = text.split(' ').list().map(part => part.to_float()) else panic("not a point")
@@ -29,6 +32,7 @@ pub const dawn_beam = point(350.0, 254.0)
 pub const first_pane = point(500.0, 766.0)
 pub const wims_globe = point(156.0, 318.0)
 pub const quills_globe = point(839.0, 318.0)
+pub const rack = point(500.0, 780.0)
 
 pub fn point_to(tab: BrowserTab, spot: Vector) { tab.point_at(css("#vault"), spot.x, spot.y) }
 
@@ -70,6 +74,33 @@ pub fn finish_two_books(tab: BrowserTab) {
   wait(12s)
   expect tab.count(css(".toast")) == 2
 }
+
+// Quill finishes, all the glass is put away when Wim has 222 of 224 pages, and the day runs to dusk.
+pub fn play_short_monday(tab: BrowserTab) {
+  light_both(tab)
+  wait(11s)
+  touch_up(tab)
+  wait(11.25s)
+  drag(tab, first_mirror, rack)
+  drag(tab, point(522.0, 185.0), rack)
+  wait(160s)
+}
+
+pub fn play_dark_day(tab: BrowserTab) {
+  for key in ["1", "x", "p"] { tab.press(key) }
+  wait(181s)
+}
+
+// Opens vault 1 in a browser that has saved this week.
+pub fn open_saved(week: SavedWeek) -> BrowserTab {
+  tab = open_vault()
+  tab.store(:local, "weeks", "[{json.encode(week)}]")
+  tab.reload()
+  tab.set_frame_rate(4)
+  tab
+}
+
+pub fn after_short_monday() -> SavedWeek { Week(1).after(keeper.short_monday()).saved() }
 
 pub fn card(tab: BrowserTab, alcove: Int) -> List<Text> {
   tab.texts(css(".desks li:nth-child({alcove + 1}) > *"))

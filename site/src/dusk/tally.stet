@@ -2,7 +2,7 @@
 import fields
 import icons { Icon }
 import extra/data_table
-import ../game
+import ../game { Evening }
 import ../rules/reading { Reader }
 import ../rules/sun
 import ../shelf { Shelf }
@@ -19,7 +19,7 @@ table rank(books: Size) -> Str {
   else    => "A second sun"
 }
 
-pub view Tally() {
+pub view Tally(evening: Evening) {
   live pages = game.day.readers.sum(reader => reader.pages_read())
 
   <div>
@@ -27,9 +27,20 @@ pub view Tally() {
     <p class="rank">"{rank(game.tally.size)} · {@pages.with_noun("page", "pages")} read"</p>
     <Shelf tally={game.tally} reader_count={game.day.readers.size}/>
   </div>
+  if not evening.is_day_kept {
+    <p class="alert warning" role="status">
+      "This day wasn't kept, because another tab had already played it or started the week over."
+    </p>
+  }
   <Shares/>
   <div class="choices">
-    <button on.click={game.play_again()}><Icon name={icons.rotate_ccw}/>"Play again"</button>
+    <button class.primary={game.next_weekday != :monday} on.click={game.go_to_morning()}>
+      if game.next_weekday == :monday {
+        <Icon name={icons.rotate_ccw}/>"Play again"
+      } else {
+        "On to {game.next_weekday.label}"
+      }
+    </button>
     <button on.click={print.save("daylight-vault-{vaults.number}.svg")}>
       <Icon name={icons.download}/>"Save picture"
     </button>

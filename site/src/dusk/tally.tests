@@ -1,24 +1,15 @@
 import test_tabs { BrowserTab, css, wait }
-import ../helpers { drag, first_mirror, light_both, open_vault, touch_up }
-import ../rules/geometry { point }
+import ../helpers { drag, first_mirror, light_both, open_vault, play_short_monday, rack }
 
 with test_tabs
-
-const rack = point(500.0, 780.0)
 
 expect [0, 3, 4, 17, 18].map(books => "{rank(books)}")
   == ["Friend of the moths", "Candle stub", "Lamplighter", "Bringer of noon", "A second sun"]
 
-test "the tally lists a finished book and a begun one, and playing again clears it" {
+test "the tally lists a finished book and a begun one, and the next morning clears it" {
   set_time_limit(3m)
   tab = open_vault()
-  light_both(tab)
-  wait(11s)
-  touch_up(tab)
-  wait(11.25s)
-  drag(tab, first_mirror, rack)
-  drag(tab, point(522.0, 185.0), rack)
-  wait(160s)
+  play_short_monday(tab)
 
   expect tab.is_focused(css("h2", text: "1 of 18 books finished"))
   expect tab.is_visible("Candle stub · 442 pages read")
@@ -30,16 +21,18 @@ test "the tally lists a finished book and a begun one, and playing again clears 
   expect tab.texts(css(".shares .globes")) == ["9% on the globes"]
   expect tab.attribute(css(".bar .globes"), "style") == "width: 9%;"
 
-  tab.click("Play again")
+  expect not tab.is_visible("Play again")
+    and tab.texts(css(".ledger .primary")) == ["On to Tuesday"]
+  tab.click("On to Tuesday")
   expect tab.count(css("dialog")) == 0 and tab.is_visible("Begin")
-  expect tab.is_visible("0 of 18 books finished") and tab.is_visible("0 of 224 pages")
+  expect tab.is_visible("0 of 18 books finished") and tab.is_visible("222 of 224 pages")
   expect tab.is_visible("6:00 am") and tab.count(css(".hung")) == 1
 
   // A worse day doesn't replace the best, which outlasts a reload and belongs to this vault alone.
   drag(tab, first_mirror, rack)
   tab.click("Begin")
   wait(181s)
-  expect tab.is_visible("Play again")
+  expect tab.is_visible("On to Wednesday")
   tab.reload()
   expect tab.is_visible("Best: 1 book") and tab.browser_messages().is_empty()
   tab.click("Next vault")

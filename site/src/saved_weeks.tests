@@ -1,0 +1,125 @@
+import test_tabs { BrowserTab, css, wait }
+import ./helpers {
+  after_short_monday, card, dawn_beam, drag, finish_two_books, first_mirror, open_saved, open_vault,
+  play_dark_day, play_short_monday, position, wims_globe,
+}
+
+with test_tabs
+
+fn expect_monday(tab: BrowserTab) {
+  expect tab.is_visible("6:00 am") and tab.count(css(".sitter")) == 2
+  expect card(tab, 0)[2] == "0 of 224 pages" and card(tab, 1)[0] == "Quill"
+}
+
+// The morning after the short Monday.
+fn expect_tuesday(tab: BrowserTab) {
+  expect tab.is_visible("6:00 am") and tab.is_visible("0 of 18 books finished")
+  expect tab.texts(css(".notice")) == ["Forecast: 1 cloudy hour, at 10 am."]
+  expect tab.count(css(".hung")) == 1 and position(tab, ".hung") == first_mirror
+  expect tab.texts(css(".desks strong")) == ["Wim", "Cleo", "Vesna", "Farid", "Pim", "Odile"]
+  expect tab.count(css(".sitter")) == 6 and tab.count(css(".hint")) == 0
+  expect card(tab, 0)[2] == "222 of 224 pages" and card(tab, 1)[2] == "0 of 180 pages"
+}
+
+test "going on, reloading and coming back from another vault all give the same Tuesday" {
+  set_time_limit(3m)
+  tab = open_vault()
+  play_short_monday(tab)
+  tab.click("On to Tuesday")
+  expect_tuesday(tab)
+  tab.reload()
+  expect_tuesday(tab)
+  tab.click("Next vault")
+  expect tab.is_visible("Vault 2") and tab.count(css(".sitter")) == 2
+  tab.click("Previous vault")
+  expect_tuesday(tab)
+  expect tab.browser_messages().is_empty()
+}
+
+test "Tuesday waits for Begin or P, and starting it over brings back its own morning" {
+  set_time_limit(2m)
+  tab = open_saved(after_short_monday())
+  drag(tab, dawn_beam, wims_globe)
+  wait(5s)
+  expect card(tab, 0)[2..] == ["222 of 224 pages", "Reading by 60 candles"]
+  if each(true, false) { tab.click("Begin") } else { tab.press("p") }
+  wait(1s)
+  expect tab.is_visible("1 of 18 books finished") and card(tab, 0)[0] == "Hugo"
+  wait(8s)
+  expect tab.count(css(".sitter")) == 5
+  wait(1s)
+  expect tab.count(css(".sitter")) == 6
+
+  tab.click("Pause")
+  tab.click("Start the day over")
+  tab.click("Start over")
+  expect_tuesday(tab)
+}
+
+test "of two tabs that play Monday, the first to reach dusk counts" {
+  set_time_limit(4m)
+  (first, second) = (open_vault(), open_vault())
+  play_short_monday(first)
+  expect first.count(css(".alert")) == 0
+  expect_monday(second)
+
+  finish_two_books(second)
+  wait(160s)
+  expect second.is_visible("2 of 18 books finished") and second.is_visible("Best: 1 book")
+  expect second.has_text(css(".alert"), "This day wasn't kept")
+  second.click("On to Tuesday")
+  expect_tuesday(second)
+  for tab in [first, second] {
+    tab.reload()
+    expect_tuesday(tab)
+  }
+}
+
+test "a tab that hasn't yet heard of another's dusk doesn't save over it" {
+  set_time_limit(3m)
+  tab = open_vault()
+  tab.store(:local, "weeks", "[{json.encode(after_short_monday())}]", is_heard: false)
+  play_dark_day(tab)
+  expect tab.has_text(css(".alert"), "This day wasn't kept") and tab.is_visible("No tally yet")
+  tab.click("On to Tuesday")
+  expect_tuesday(tab)
+}
+
+test "a saved week that can't be read gives Monday" {
+  tab = open_saved(after_short_monday())
+  expect_tuesday(tab)
+  text = tab.stored(:local, "weeks") else panic("nothing is saved")
+  damaged = each(
+    "moths",
+    "null",
+    text.first_bytes(90),
+    text.replace("monday", "sunday"),
+    text.replace("22250", "22400"),
+  )
+  tab.store(:local, "weeks", damaged)
+  tab.reload()
+  expect_monday(tab)
+}
+
+test "one vault's unreadable week leaves another's as it was" {
+  tab = open_vault()
+  tab.store(
+    :local,
+    "weeks",
+    `[{"vault":2,"bookmarks":"eaten"},` + json.encode(after_short_monday()) + "]",
+  )
+  tab.reload()
+  expect_tuesday(tab)
+}
+
+test "the week goes on in its tab when the browser can't save it" {
+  set_time_limit(3m)
+  tab = open_saved(after_short_monday())
+  tab.set_storage_full(true)
+  for next in ["Wednesday", "Thursday"] {
+    play_dark_day(tab)
+    expect tab.count(css(".ledger .alert")) == 0
+    tab.click("On to {next}")
+    expect card(tab, 0)[2] == "222 of 224 pages"
+  }
+}
