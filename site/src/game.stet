@@ -41,6 +41,7 @@ pub live vault = @day.vault
 pub live legs = @day.legs()
 pub live all_desks = survey(@day, @legs)
 pub live tally = @day.tally()
+pub live count = "{@tally.size} of {@day.readers.size.with_noun("book", "books")} finished"
 
 // The day that the saved week goes on with, which another tab can change.
 pub live next_weekday = saved_weeks.upcoming(@week.seed).today()

@@ -23,6 +23,10 @@ pub view Help() {
       <h2 tabindex="-1" autofocus>"How to keep the vault"</h2>
       <ul>
         <li>
+          <b>"The week. "</b>
+          "You have Monday to Friday to get 36 books finished, and the sooner the better. Each alcove has six readers, who come three a day and keep their place overnight."
+        </li>
+        <li>
           <b>"Aim. "</b>
           "Drag a reflected beam, or its brass ring, onto a reader's globe. The number on the globe is how many candles they need."
         </li>

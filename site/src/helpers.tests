@@ -102,6 +102,12 @@ pub fn open_saved(week: SavedWeek) -> BrowserTab {
 
 pub fn after_short_monday() -> SavedWeek { Week(1).after(keeper.short_monday()).saved() }
 
+// What a card says of its alcove's reader and light.
 pub fn card(tab: BrowserTab, alcove: Int) -> List<Text> {
-  tab.texts(css(".desks li:nth-child({alcove + 1}) > *"))
+  tab.texts(css(".desks li:nth-child({alcove + 1}) > :not(small)"))
+}
+
+// What it says of those who are still to come.
+pub fn queue(tab: BrowserTab, alcove: Int) -> List<Text> {
+  tab.texts(css(".desks li:nth-child({alcove + 1}) > small"))
 }

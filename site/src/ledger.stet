@@ -3,20 +3,26 @@ import icons { Icon }
 import ./game
 import ./rules/advice
 import ./rules/desks { Desk }
+import ./rules/roster { reader_count }
 import ./rules/sun
 import ./shelf { Shelf }
 
 pub view Ledger() {
   <Hour/>
   <p class="advice">
-    if game.phase == :dawn {
-      "One sunbeam, three minutes of day. Help as many readers finish their books as you can."
-    } else {
+    if game.phase != :dawn {
       {advice.by_day(game.legs, game.all_desks)}
+    } else if game.today == :monday {
+      "One sunbeam, Monday to Friday. Finish all {reader_count} books as soon as you can."
+    } else {
+      "The sun waits while you set out the glass. Press Begin when you're ready."
     }
   </p>
   <div>
-    <h2 class="count">"{game.tally.size} of {game.day.readers.size} books finished"</h2>
+    <p class="week-count">
+      "{game.today.label} · {game.week.books() + game.tally.size} of {reader_count} this week"
+    </p>
+    <h2 class="count">{game.count}</h2>
     <Shelf tally={game.tally} reader_count={game.day.readers.size}/>
   </div>
   <ul class="desks" aria-label="Alcoves">
@@ -52,5 +58,9 @@ view Card(desk: Desk) {
       <span>"{reader.pages_read()} of {book.pages} pages"</span>
     }
     <span class="light-level">{desk.caption()}</span>
+    <small class="to-go">"{game.week.left_in(desk.id, game.tally)} to go"</small>
+    if game.day.next_reader(desk.id) is some(next) {
+      <small class="next">"Next: {next.ticket.name}, {next.ticket.candles} candles"</small>
+    }
   </li>
 }

@@ -1,5 +1,7 @@
 import test_tabs { css, wait }
-import ./helpers { card, drag, first_mirror, light_both, open_vault, touch_up }
+import ./helpers {
+  after_short_monday, card, drag, first_mirror, light_both, open_saved, open_vault, queue, touch_up,
+}
 import ./rules/geometry { point }
 
 with test_tabs
@@ -10,6 +12,37 @@ test "each card names its alcove's reader, book and need" {
   expect card(tab, 1) == ["Quill", "Small Volcanoes", "0 of 220 pages", "Needs 15 candles"]
   expect card(tab, 2) == ["Empty"]
   expect tab.is_visible("0 of 18 books finished") and tab.count(css(".spine")) == 0
+}
+
+test "Monday's dawn and the help give the week's goal" {
+  tab = open_vault()
+  expect tab.is_visible("Monday · 0 of 36 this week")
+  expect tab.is_visible("One sunbeam, Monday to Friday. Finish all 36 books as soon as you can.")
+  tab.click("How to play")
+  expect tab.has_text(css("dialog"), "Monday to Friday to get 36 books finished")
+}
+
+test "a card counts its alcove's readers, and names the next until they set out" {
+  tab = open_vault()
+  expect queue(tab, 0) == ["6 to go", "Next: Hugo, 15 candles"]
+  expect queue(tab, 4) == ["6 to go", "Next: Pim, 20 candles"]
+  tab.click("Begin")
+  wait(9s)
+  expect card(tab, 4)[0] == "Pim" and queue(tab, 4) == ["6 to go", "Next: Sanne, 20 candles"]
+}
+
+test "Tuesday's ledger fits a phone, and no line of a card covers another" {
+  set_time_limit(2m)
+  tab = open_saved(after_short_monday())
+  for (width, height) in [(320, 600), (390, 800), (844, 390)] {
+    tab.resize(width, height)
+    expect not tab.overflows_horizontally(css("html"))
+    picture = tab.bounding_box(css("#vault"))
+    expect picture.y + picture.height <= F64(height) and picture.width >= 300.0
+    lines = tab.bounding_boxes(css(".desks li > *"))
+    expect lines.size == 36
+    for i, line in lines { expect not lines[..i].any(other => other.overlaps(line)) }
+  }
 }
 
 test "pages turn ten a second, and are kept when the light goes" {

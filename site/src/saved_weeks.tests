@@ -1,24 +1,27 @@
 import test_tabs { BrowserTab, css, wait }
 import ./helpers {
   after_short_monday, card, dawn_beam, drag, finish_two_books, first_mirror, open_saved, open_vault,
-  play_dark_day, play_short_monday, position, wims_globe,
+  play_dark_day, play_short_monday, position, queue, wims_globe,
 }
 
 with test_tabs
 
 fn expect_monday(tab: BrowserTab) {
+  expect tab.is_visible("Monday · 0 of 36 this week")
   expect tab.is_visible("6:00 am") and tab.count(css(".sitter")) == 2
   expect card(tab, 0)[2] == "0 of 224 pages" and card(tab, 1)[0] == "Quill"
 }
 
 // The morning after the short Monday.
 fn expect_tuesday(tab: BrowserTab) {
+  expect tab.is_visible("Tuesday · 1 of 36 this week")
   expect tab.is_visible("6:00 am") and tab.is_visible("0 of 18 books finished")
   expect tab.texts(css(".notice")) == ["Forecast: 1 cloudy hour, at 10 am."]
   expect tab.count(css(".hung")) == 1 and position(tab, ".hung") == first_mirror
   expect tab.texts(css(".desks strong")) == ["Wim", "Cleo", "Vesna", "Farid", "Pim", "Odile"]
   expect tab.count(css(".sitter")) == 6 and tab.count(css(".hint")) == 0
   expect card(tab, 0)[2] == "222 of 224 pages" and card(tab, 1)[2] == "0 of 180 pages"
+  expect queue(tab, 0)[0] == "6 to go" and queue(tab, 1) == ["5 to go", "Next: Jun, 30 candles"]
 }
 
 test "going on, reloading and coming back from another vault all give the same Tuesday" {
@@ -30,7 +33,7 @@ test "going on, reloading and coming back from another vault all give the same T
   tab.reload()
   expect_tuesday(tab)
   tab.click("Next vault")
-  expect tab.is_visible("Vault 2") and tab.count(css(".sitter")) == 2
+  expect tab.is_visible("Vault 2") and tab.is_visible("Monday · 0 of 36 this week")
   tab.click("Previous vault")
   expect_tuesday(tab)
   expect tab.browser_messages().is_empty()
@@ -45,6 +48,8 @@ test "Tuesday waits for Begin or P, and starting it over brings back its own mor
   if each(true, false) { tab.click("Begin") } else { tab.press("p") }
   wait(1s)
   expect tab.is_visible("1 of 18 books finished") and card(tab, 0)[0] == "Hugo"
+  expect tab.is_visible("Tuesday · 2 of 36 this week")
+  expect queue(tab, 0) == ["5 to go", "Next: Yara, 30 candles"]
   wait(8s)
   expect tab.count(css(".sitter")) == 5
   wait(1s)

@@ -23,7 +23,7 @@ pub view Tally(evening: Evening) {
   live pages = game.day.readers.sum(reader => reader.pages_read())
 
   <div>
-    <h2 tabindex="-1" autofocus>"{game.tally.size} of {game.day.readers.size} books finished"</h2>
+    <h2 tabindex="-1" autofocus>{game.count}</h2>
     <p class="rank">"{rank(game.tally.size)} · {@pages.with_noun("page", "pages")} read"</p>
     <Shelf tally={game.tally} reader_count={game.day.readers.size}/>
   </div>

@@ -155,6 +155,11 @@ pub fn Day.reader_in(self, alcove: Int) -> Reader? {
   @readers.first_where(reader => reader.holds(alcove))
 }
 
+// The first of an alcove's readers who has yet to set out today.
+pub fn Day.next_reader(self, alcove: Int) -> Reader? {
+  @readers.first_where(reader => reader.ticket.alcove.id == alcove and reader.visit == :expected)
+}
+
 // An alcove's readers take their turns in order.
 fn Day.is_next_in_line(self, index: Int) -> Bool {
   alcove = @readers[index].ticket.alcove.id

@@ -38,6 +38,12 @@ pub fn Week.new(seed: Int) -> Week {
 pub fn Week.books(self) -> Int { @entries.count(entry => entry.is_finished()) }
 pub fn Week.is_over(self) -> Bool { @books() == reader_count or @days_played == day_count }
 
+// How many of an alcove's readers have yet to finish, once today's `tally` is counted.
+pub fn Week.left_in(self, alcove: Int, tally: [Reader]) -> Int {
+  @entries.count(entry => entry.ticket.alcove.id == alcove and not entry.is_finished())
+    - tally.count(reader => reader.ticket.alcove.id == alcove)
+}
+
 // The first day that hasn't reached dusk.
 pub fn Week.today(self) -> Weekday {
   require @days_played < day_count

@@ -91,6 +91,11 @@ test "whatever is lit, each morning agrees with a plain list of what everyone ha
       if reader.pages_left() == 0 { finished.push(reader.ticket.name) }
     }
 
+    for alcove in 0..6 {
+      expect week.left_in(alcove, day.tally())
+        == tickets.count(ticket => ticket.alcove.id == alcove and not finished.has(ticket.name))
+    }
+
     week = week.after(day)
     expect week.books() == finished.size and Set.of(finished).size == finished.size
   }
