@@ -74,6 +74,10 @@ main {
 
 /* The glass can be dragged right through a tip. */
 p.notice { pointer-events: none; }
+
+/* A forecast stays up while all of the glass is set out, so it keeps clear of the hall. */
+.notice.forecast { justify-self: end; max-width: 44%; margin: 1.5%; padding: 0.5rem 0.8rem; }
+
 main:has(.holding) .notice { opacity: 0.4; }
 
 .ledger { grid-area: ledger; display: flex; flex-direction: column; gap: 0.9rem; }
@@ -85,6 +89,7 @@ h1 span { color: var(--ink); font-size: 1.15rem; font-style: italic; }
 /* On a phone that's held sideways, a tip mustn't hide the whole hall. */
 @media (max-height: 32rem) {
   .notice { max-width: 14rem; padding: 0.4rem 0.6rem; font-size: 0.9rem; }
+  .notice.forecast { padding: 0.2rem 0.4rem; font-size: 0.8rem; }
 }
 
 /* In a tall or narrow window, the ledger goes below the picture. */
@@ -93,4 +98,5 @@ h1 span { color: var(--ink); font-size: 1.15rem; font-style: italic; }
   .masthead, .ledger { margin-inline: 0.75rem; }
   .stage { position: relative; top: 0; border-radius: 0; }
   p.notice { grid-area: notice; margin-top: 0; font-size: 1.1rem; }
+  .notice.forecast { justify-self: center; max-width: 21rem; margin: 0; }
 }

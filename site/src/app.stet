@@ -50,7 +50,7 @@ view Page() {
 
 view Notice() {
   if game.dawn_tip is some(tip) {
-    <p class="notice" role="status">{tip.words}</p>
+    <p class="notice" class.forecast={game.today != :monday} role="status">{tip.words}</p>
   } else if game.phase == :paused {
     <div class="notice">
       <p role="status">"The sun stands still."</p>

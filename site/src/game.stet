@@ -38,6 +38,7 @@ tested claim if @is_asking { @phase != :running }
 
 pub live today = @week.today()
 pub live vault = @day.vault
+pub live is_cloudy = @day.weather.is_cloudy(@day.time)
 pub live legs = @day.legs()
 pub live all_desks = survey(@day, @legs)
 pub live tally = @day.tally()
@@ -152,7 +153,15 @@ fn pass_time(milliseconds: Size) {
 
 fn step(milliseconds: Size) {
   already_finished = @tally.size
-  pass_time(milliseconds)
+
+  // A frame is cut at a cloud's edge, so that nobody reads into the cloud by the clear sun's light.
+  var left = milliseconds
+  while left > 0 and not @day.is_over() {
+    steady = @day.weather.steady_for(@day.time, left)
+    pass_time(steady)
+    left -= steady
+  }
+
   for place, reader in @tally {
     if place < already_finished { continue }
     toasts.show("{reader.ticket.name} finished {reader.ticket.book.title}.", duration: 3s)

@@ -42,6 +42,10 @@ pub view Help() {
           <b>"Tend. "</b>
           "The sun moves and the glass slips, so beams wander. Readers keep their place in the dark, and wait for you until dusk."
         </li>
+        <li>
+          <b>"Clouds. "</b>
+          "From Tuesday, some hours are cloudy, and the sun gives half. They're marked on the day's bar."
+        </li>
       </ul>
       <details>
         <summary>"Play by keyboard"</summary>

@@ -1,6 +1,6 @@
 // Steps and questions that the page tests share.
-import test_tabs { BrowserTab, css, open_tab, wait }
 import json
+import test_tabs { BrowserTab, css, open_tab, wait }
 import ./rules/geometry { Vector, point }
 import ./rules/keeper
 import ./rules/weeks { SavedWeek, Week }
@@ -75,7 +75,8 @@ pub fn finish_two_books(tab: BrowserTab) {
   expect tab.count(css(".toast")) == 2
 }
 
-// Quill finishes, all the glass is put away when Wim has 222 of 224 pages, and the day runs to dusk.
+// Quill finishes, all the glass is put away when Wim has 222 of 224 pages, and the day runs to
+// dusk.
 pub fn play_short_monday(tab: BrowserTab) {
   light_both(tab)
   wait(11s)

@@ -1,5 +1,15 @@
 .hour { display: grid; grid-template-columns: 1fr auto; gap: 0.5rem; align-items: center; }
-.hour progress { grid-column: 1 / -1; width: 100%; height: 4px; }
+.day-bar { grid-column: 1 / -1; display: grid; grid-template-columns: repeat(12, minmax(0, 1fr)); }
+.day-bar progress { grid-column: 1 / -1; width: 100%; height: 4px; }
+.cloudy-hour {
+  grid-row: 2;
+  display: grid;
+  place-items: center;
+  height: 1.2rem;
+  border-radius: 0 0 4px 4px;
+  background: #4b5068;
+  color: #dfe3ee;
+}
 .clock { font: 1.6rem/1.1 var(--font-heading); font-variant-numeric: tabular-nums lining-nums; }
 .sunlight { color: var(--faint-ink); font-size: 0.85rem; }
 .advice { min-height: 2.7em; font: italic 1rem/1.35 var(--font-heading); }

@@ -44,7 +44,19 @@ view Hour() {
         else => "Pause"
       }
     </button>
-    <progress aria-label="From dawn to dusk" max={sun.dusk} value={game.day.time}></progress>
+    <div class="day-bar">
+      <progress aria-label="From dawn to dusk" max={sun.dusk} value={game.day.time}></progress>
+      for hour in game.day.weather.cloudy_hours {
+        <span
+          class="cloudy-hour"
+          role="img"
+          aria-label="Cloudy from {sun.clock(hour * sun.hour)}"
+          style.grid-column="{hour + 1}"
+        >
+          <Icon name={icons.cloud}/>
+        </span>
+      }
+    </div>
   </div>
 }
 

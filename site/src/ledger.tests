@@ -3,6 +3,7 @@ import ./helpers {
   after_short_monday, card, drag, first_mirror, light_both, open_saved, open_vault, queue, touch_up,
 }
 import ./rules/geometry { point }
+import ./rules/weeks { SavedWeek }
 
 with test_tabs
 
@@ -43,6 +44,20 @@ test "Tuesday's ledger fits a phone, and no line of a card covers another" {
     expect lines.size == 36
     for i, line in lines { expect not lines[..i].any(other => other.overlaps(line)) }
   }
+}
+
+test "the day's bar marks each cloudy hour in its place" {
+  set_time_limit(2m)
+  expect open_vault().count(css(".cloudy-hour")) == 0
+  tab = open_saved(SavedWeek { ..after_short_monday(), days_played: 4 })
+  expect tab.is_visible("Forecast: 4 cloudy hours, at 8 am, 9 am, 11 am and 3 pm.")
+  bar = tab.bounding_box(css("progress"))
+  hours = tab.bounding_boxes(css(".cloudy-hour")).map(mark => {
+    [mark.x, mark.x + mark.width].map(x => (6.0 + 12.0 * (x - bar.x) / bar.width).round_to(1))
+  })
+
+  expect hours == [[8.0, 9.0], [9.0, 10.0], [11.0, 12.0], [15.0, 16.0]]
+  expect tab.name_of(css(".cloudy-hour:last-child")) == "Cloudy from 3:00 pm"
 }
 
 test "pages turn ten a second, and are kept when the light goes" {

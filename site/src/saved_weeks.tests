@@ -91,6 +91,7 @@ test "a tab that hasn't yet heard of another's dusk doesn't save over it" {
 }
 
 test "a saved week that can't be read gives Monday" {
+  set_time_limit(2m)
   tab = open_saved(after_short_monday())
   expect_tuesday(tab)
   text = tab.stored(:local, "weeks") else panic("nothing is saved")

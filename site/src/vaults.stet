@@ -46,7 +46,10 @@ pub view VaultPicker() {
         }
       </small>
     </p>
-    <button class.primary={game.phase == :dusk and game.next_weekday == :monday} on.click={go_to(@number + 1)}>
+    <button
+      class.primary={game.phase == :dusk and game.next_weekday == :monday}
+      on.click={go_to(@number + 1)}
+    >
       "Next vault" <Icon name={icons.chevron_right}/>
     </button>
   </nav>

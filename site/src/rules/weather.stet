@@ -20,6 +20,15 @@ pub fn Weather.candles(self, time: Time) -> Size {
   if @is_cloudy(time) { sun.candles(time) / 2 } else { sun.candles(time) }
 }
 
+// How many of the next `milliseconds` can pass with no cloud coming or going. They do on the hour.
+pub fn Weather.steady_for(self, time: Time, milliseconds: Size) -> Size {
+  if @cloudy_hours.is_empty() {
+    milliseconds
+  } else {
+    min(milliseconds, sun.hour - time % sun.hour)
+  }
+}
+
 // As in "Forecast: 2 cloudy hours, at 9 am and 2 pm."
 pub fn Weather.words(self) -> Text {
   var hours = @cloudy_hours.map(hour => sun.clock(hour * sun.hour).replace(":00", ""))

@@ -18,6 +18,10 @@ test "a cloud halves the sun for just its own hour, rounding down" {
     == [95, 47, 51, 54, 109]
 }
 
+expect [29_700, 29_900, 30_000, 44_999].map(
+  time => Weather { cloudy_hours: [2] }.steady_for(time, 250)
+) == [250, 100, 250, 1]
+
 expect Weather { cloudy_hours: [6] }.words() == "Forecast: 1 cloudy hour, at 12 pm."
 
 expect Weather { cloudy_hours: [2, 5, 9] }.words()

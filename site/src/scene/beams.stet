@@ -16,10 +16,13 @@ fn paths_by_light(legs: [Leg]) -> Map<Int, Text> {
   joined
 }
 
-pub view Beams(legs: List<Leg>, time: Time) {
+pub view Beams(legs: List<Leg>, time: Time, is_cloudy: Bool) {
+  // Half of a high sun is still nearly as bright as a ray can be drawn, so a cloud dims it further.
+  dimming = if is_cloudy { 0.6 } else { 1.0 }
+
   <defs><Dust time={time}/></defs>
   for light, path in paths_by_light(legs) {
-    strength = brightness(light)
+    strength = dimming * brightness(light)
     <path class="haze" d={path} stroke-opacity={0.1 * strength}/>
     <path class="halo" d={path} stroke-opacity={0.3 * strength}/>
     <path class="rays" d={path} stroke-opacity={0.95 * strength}/>
@@ -30,7 +33,7 @@ pub view Beams(legs: List<Leg>, time: Time) {
       r="17"
       fill="url(#glow)"
       transform={paths.moved_to(leg.to())}
-      fill-opacity={0.4 * brightness(leg.ray.light)}
+      fill-opacity={0.4 * dimming * brightness(leg.ray.light)}
     />
   }
 }

@@ -8,7 +8,7 @@ pub fn sun_position(time: Time) -> Vector {
   point(210.0 + 580.0 * sun.progress(time), 66.0 - 42.0 * sun.altitude(time))
 }
 
-pub view Sky(time: Time) {
+pub view Sky(time: Time, is_cloudy: Bool) {
   live altitude = sun.altitude(time)
   live sun_at = sun_position(time)
 
@@ -25,7 +25,10 @@ pub view Sky(time: Time) {
   </defs>
   <rect fill="url(#twilight)" width={width} height={ground}/>
   <rect fill="url(#noon)" opacity={@altitude.to_fixed(2)} width={width} height={ground}/>
-  <g transform={paths.moved_to(@sun_at)}>
+  if is_cloudy {
+    <rect fill="#4b5068" opacity="0.55" width={width} height={ground}/>
+  }
+  <g class="sun" transform={paths.moved_to(@sun_at)}>
     <circle r="34" fill="url(#glow)"/>
     <circle r="14" fill="#fff8dc"/>
   </g>
@@ -34,9 +37,19 @@ pub view Sky(time: Time) {
     stroke="#fff3c4"
     stroke-width="24"
     stroke-linecap="round"
-    opacity="0.25"
+    opacity={if is_cloudy { 0.1 } else { 0.25 }}
     d={paths.through([@sun_at, point(middle, ground - 13.0)])}
   />
+  if is_cloudy {
+    <path
+      class="cloud"
+      fill="#aeb4c8"
+      stroke="#dfe3ee"
+      stroke-width="2"
+      transform={paths.moved_to(@sun_at)}
+      d="M-48 24a15 15 0 0 1-1-30a19 19 0 0 1 26-9a30 22 0 0 1 49 3a17 17 0 0 1 26 10a13 13 0 0 1-2 26z"
+    />
+  }
   <g fill="#1e2630">
     <path d="M0 99V90q120-8 240-1t234 1v9zM526 99v-9q120 5 240-1t234 1v9z"/>
     <Tree x={128.0} scale={1.0}/>

@@ -42,11 +42,11 @@ pub view Stage() {
         <stop offset="1" stop-color="#e0762a" stop-opacity="0.2"/>
       </radialGradient>
     </defs>
-    <Sky time={game.day.time}/>
+    <Sky time={game.day.time} is_cloudy={game.is_cloudy}/>
     for desk in game.all_desks { <Nook desk={desk}/> }
     for i, reader in game.day.readers key i { <Person reader={reader} time={game.day.time}/> }
     <path class="pier" d={paths.around(game.vault.pier())}/>
-    <Beams legs={game.legs} time={game.day.time}/>
+    <Beams legs={game.legs} time={game.day.time} is_cloudy={game.is_cloudy}/>
     for glass in game.day.glasses { <Mark glass={glass}/> }
     for desk in game.all_desks {
       <Globe desk={desk}/>

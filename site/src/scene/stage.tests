@@ -1,5 +1,8 @@
 import test_tabs { BrowserTab, css, wait }
-import ../helpers { drag, first_pane, lines_of, open_vault, position, press_all, wims_globe }
+import ../helpers {
+  after_short_monday, drag, first_pane, lines_of, open_saved, open_vault, position, press_all,
+  wims_globe,
+}
 import ../rules/daylight { Day }
 import ../rules/geometry { point }
 import ../rules/optics { Leg }
@@ -18,6 +21,24 @@ test "a beam is drawn dimmer once it has been split" {
   // These are 0.95 times the square roots of 6/9 and 3/9.
   expect opacity(tab, ":nth-child(1 of .rays)") == "0.78"
   expect opacity(tab, ":nth-child(2 of .rays)") == "0.55"
+}
+
+test "in the hour that Tuesday's forecast names, a cloud covers the sun and dims the beam" {
+  set_time_limit(2m)
+  tab = open_saved(after_short_monday())
+  expect tab.is_visible("Forecast: 1 cloudy hour, at 10 am.")
+  for key in ["1", "x", "p"] { tab.press(key) }
+  wait(22.5s)
+  for candles in [103, 116, 62, 129, 129, 125, 116, 103] {
+    wait(15s)
+    expect tab.is_visible("The sun gives {candles} candles")
+    if candles == 62 {
+      // This is 0.95 times 0.6 times the square root of 6.2/9.
+      expect opacity(tab, ".rays") == "0.47" and position(tab, ".cloud") == position(tab, ".sun")
+    } else {
+      expect opacity(tab, ".rays") == "0.95" and tab.count(css(".cloud")) == 0
+    }
+  }
 }
 
 test "globes and people are drawn where they stop the light" {
