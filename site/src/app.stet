@@ -32,7 +32,7 @@ view Page() {
     </header>
     <div class="stage">
       if game.phase == :dusk {
-        caption = "Where the light fell in vault {vaults.number} · {game.tally.size.with_noun("book", "books")} finished"
+        caption = "Where the light fell in vault {vaults.number} on {game.today.label} · {game.tally.size.with_noun("book", "books")} finished"
         <Print day={game.day} streaks={game.exposure.streaks} caption={caption}/>
       } else {
         <Stage/>

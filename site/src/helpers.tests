@@ -3,7 +3,8 @@ import json
 import test_tabs { BrowserTab, css, open_tab, wait }
 import ./rules/geometry { Vector, point }
 import ./rules/keeper
-import ./rules/weeks { SavedWeek, Week }
+import ./rules/weekdays { Weekday }
+import ./rules/weeks { Bookmark, SavedWeek, Week }
 
 fn parse_point(text: Str) -> Vector {
   [some(x), some(y)] = text.split(' ').list().map(part => part.to_float()) else panic("not a point")
@@ -99,6 +100,24 @@ pub fn open_saved(week: SavedWeek) -> BrowserTab {
   tab.reload()
   tab.set_frame_rate(4)
   tab
+}
+
+// 35 books are finished by Wednesday's dusk. Oren, the last in Wim's alcove, has 200 pages left.
+pub fn one_book_to_go() -> SavedWeek {
+  bookmarks = List.filled_by(36, i => {
+    if i == 30 { Bookmark.unfinished(400) } else { Bookmark.finished(Weekday.all[i / 15], 170_000) }
+  })
+
+  SavedWeek { vault: 1, days_played: 3, bookmarks }
+}
+
+// Lights the reader in Wim's alcove from dawn, and keeps them lit for 19 seconds.
+pub fn begin_with_wims_alcove(tab: BrowserTab) {
+  drag(tab, dawn_beam, wims_globe)
+  tab.click("Begin")
+  wait(10s)
+  drag(tab, position(tab, ".handle circle"), wims_globe)
+  wait(9s)
 }
 
 pub fn after_short_monday() -> SavedWeek { Week(1).after(keeper.short_monday()).saved() }

@@ -1,5 +1,5 @@
 .shelf { display: flex; gap: 2px; align-items: end; height: 3rem; border-bottom: 4px solid #7d573a; }
-.shelf span { flex: 1; border-radius: 2px 2px 0 0; }
+.shelf span { flex: 1; max-width: calc(100% / 18); border-radius: 2px 2px 0 0; }
 .gap { height: 65%; background: var(--panel); }
 
 .spine {

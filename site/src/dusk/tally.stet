@@ -9,22 +9,23 @@ import ../shelf { Shelf }
 import ../vaults
 import ./print
 
-table rank(books: Size) -> Str {
-  0       => "Friend of the moths"
-  1..=3   => "Candle stub"
-  4..=6   => "Lamplighter"
-  7..=10  => "Keeper of mirrors"
-  11..=14 => "Master of the shaft"
-  15..=17 => "Bringer of noon"
-  else    => "A second sun"
+table rank(has_everyone_finished: Bool, books: Size) -> Str {
+  true | _       => "A second sun"
+  _    | 0       => "Friend of the moths"
+  _    | 1..=3   => "Candle stub"
+  _    | 4..=6   => "Lamplighter"
+  _    | 7..=10  => "Keeper of mirrors"
+  _    | 11..=14 => "Master of the shaft"
+  _    | _       => "Bringer of noon"
 }
 
 pub view Tally(evening: Evening) {
-  live pages = game.day.readers.sum(reader => reader.pages_read())
+  live pages = game.day.pages_read() - game.week.morning().pages_read()
+  live title = rank(game.day.has_everyone_finished(), game.tally.size)
 
   <div>
     <h2 tabindex="-1" autofocus>{game.count}</h2>
-    <p class="rank">"{rank(game.tally.size)} · {@pages.with_noun("page", "pages")} read"</p>
+    <p class="rank">"{@title} · {@pages.with_noun("page", "pages")} read"</p>
     <Shelf tally={game.tally} reader_count={game.day.readers.size}/>
   </div>
   if not evening.is_day_kept {
@@ -41,7 +42,7 @@ pub view Tally(evening: Evening) {
         "On to {game.next_weekday.label}"
       }
     </button>
-    <button on.click={print.save("daylight-vault-{vaults.number}.svg")}>
+    <button on.click={print.save("daylight-vault-{vaults.number}-{game.today.name}.svg")}>
       <Icon name={icons.download}/>"Save picture"
     </button>
   </div>

@@ -1,9 +1,12 @@
 import test_tabs { BrowserTab, css, wait }
-import ../helpers { drag, first_mirror, light_both, open_vault, play_short_monday, rack }
+import ../helpers {
+  begin_with_wims_alcove, drag, first_mirror, light_both, one_book_to_go, open_saved, open_vault,
+  play_short_monday, rack,
+}
 
 with test_tabs
 
-expect [0, 3, 4, 17, 18].map(books => "{rank(books)}")
+expect [0, 3, 4, 17, 18].map(books => "{rank(books == 18, books)}")
   == ["Friend of the moths", "Candle stub", "Lamplighter", "Bringer of noon", "A second sun"]
 
 test "the tally lists a finished book and a begun one, and the next morning clears it" {
@@ -32,7 +35,9 @@ test "the tally lists a finished book and a begun one, and the next morning clea
   drag(tab, first_mirror, rack)
   tab.click("Begin")
   wait(181s)
-  expect tab.is_visible("On to Wednesday")
+  expect tab.is_visible("On to Wednesday") and tab.is_visible("Friend of the moths · 0 pages read")
+  expect tab.texts(css(".books td")) == ["A History of Moths", "222 of 224", "Not yet"]
+  expect tab.is_visible("0% on the globes") and tab.count(css(".book")) == 0
   tab.reload()
   expect tab.is_visible("Best: 1 book") and tab.browser_messages().is_empty()
   tab.click("Next vault")
@@ -58,6 +63,27 @@ test "a day with no glass has an empty tally, and a picture that can be saved" {
 
   tab.click("Save picture")
   [file] = tab.downloads() else panic("there should be one download")
+  expect file.name == "daylight-vault-1-monday.svg"
   expect file.text().contains(`xmlns="http://www.w3.org/2000/svg"`)
   expect file.text().split_text(`class="streak`).list().size - 1 == 450
+}
+
+test "dusk comes at once when the day's last reader finishes, and covers that day alone" {
+  set_time_limit(2m)
+  tab = open_saved(one_book_to_go())
+  expect tab.is_visible("0 of 1 book finished") and tab.is_visible("Thursday · 35 of 36 this week")
+  expect tab.count(css(".desks .is-vacant")) == 5 and tab.count(css(".gap")) == 1
+  expect tab.texts(css(".desks small")) == ["1 to go"] + List<Text>.filled(5, "0 to go")
+  begin_with_wims_alcove(tab)
+  wait(750ms)
+  expect tab.count(css("#print")) == 0
+  wait(500ms)
+
+  expect tab.is_visible("1 of 1 book finished") and tab.is_visible("A second sun · 200 pages read")
+  expect tab.texts(css(".books td"))[1..] == ["204", "7:20 am"] and tab.count(css(".book")) == 1
+  expect tab.texts(css(".shares li")).sum(share => share.cut('%').0.to_int() else 0) == 100
+  tab.click("Save picture")
+  [file] = tab.downloads() else panic("there should be one download")
+  expect file.name == "daylight-vault-1-thursday.svg"
+  expect file.text().contains("Where the light fell in vault 1 on Thursday · 1 book finished")
 }

@@ -70,7 +70,11 @@ pub fn Day.at_dawn(seed: Int, weather: Weather, readers: List<Reader>) -> Day {
   Day { ..Day(seed), weather, readers }
 }
 
-pub fn Day.is_over(self) -> Bool { @time == sun.dusk }
+pub fn Day.has_everyone_finished(self) -> Bool { @readers.all(reader => reader.has_finished()) }
+pub fn Day.is_over(self) -> Bool { @time == sun.dusk or @has_everyone_finished() }
+
+// How far all of the day's readers have got, counting what they'd read on earlier days.
+pub fn Day.pages_read(self) -> Int { @readers.sum(reader => reader.pages_read()) }
 
 // The candles that the sun gives at this moment, clouds included.
 pub fn Day.sunlight(self) -> Size { @weather.candles(@time) }
