@@ -184,8 +184,12 @@ task keep_time {
 
 fn end_day() {
   is_day_kept = saved_weeks.keep(@week, @day)
-  (@phase, @evening) = (:dusk, Evening { week: saved_weeks.latest(@week.seed), is_day_kept })
-  if is_day_kept { records.enter(@week.seed, @tally.size) }
+  saved = saved_weeks.latest(@week.seed)
+  (@phase, @evening) = (:dusk, Evening { week: saved, is_day_kept })
+  if not is_day_kept { return }
+
+  records.enter(saved.seed, @tally.size)
+  if saved.outcome() is some(outcome) { records.enter_week(saved.seed, outcome) }
 }
 
 task pause_when_hidden {

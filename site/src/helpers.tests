@@ -93,12 +93,21 @@ pub fn play_dark_day(tab: BrowserTab) {
   wait(181s)
 }
 
+// Saves a week, as another tab would.
+pub fn save(tab: BrowserTab, week: SavedWeek) {
+  tab.store(:local, "weeks", "[{json.encode(week)}]")
+}
+
+pub fn load(tab: BrowserTab, week: SavedWeek) {
+  save(tab, week)
+  tab.reload()
+  tab.set_frame_rate(4)
+}
+
 // Opens vault 1 in a browser that has saved this week.
 pub fn open_saved(week: SavedWeek) -> BrowserTab {
   tab = open_vault()
-  tab.store(:local, "weeks", "[{json.encode(week)}]")
-  tab.reload()
-  tab.set_frame_rate(4)
+  load(tab, week)
   tab
 }
 

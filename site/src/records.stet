@@ -1,6 +1,7 @@
-// The most books that have been finished in each vault, in this browser.
+// Each vault's best day and best week, in this browser.
 import json { Json }
 import storage
+import ./rules/outcomes { Outcome }
 
 data Record { vault: Int, books: Int }
 Record is Json
@@ -16,5 +17,27 @@ pub fn enter(vault: Int, books: Int) {
     if records.any(record => record.vault == vault and record.books >= books) { return }
     records.retain(record => record.vault != vault)
     records.push(Record { vault, books })
+  })
+}
+
+data WeekRecord { vault: Int, outcome: Outcome }
+WeekRecord is Json
+
+live week_records = storage.slot("week-records", List<WeekRecord>())
+
+pub fn best_week(vault: Int) -> Outcome? {
+  @week_records.value.first_where(record => record.vault == vault)?.outcome
+}
+
+pub fn enter_week(vault: Int, outcome: Outcome) {
+  @week_records.change(records => {
+    if records.any(
+      record => record.vault == vault and not outcomes.beats(outcome, record.outcome)
+    ) {
+      return
+    }
+
+    records.retain(record => record.vault != vault)
+    records.push(WeekRecord { vault, outcome })
   })
 }

@@ -72,6 +72,7 @@ test "of two tabs that play Monday, the first to reach dusk counts" {
   wait(160s)
   expect second.is_visible("2 of 18 books finished") and second.is_visible("Best: 1 book")
   expect second.has_text(css(".alert"), "This day wasn't kept")
+  expect second.is_visible("Monday · 1 of 36 this week")
   second.click("On to Tuesday")
   expect_tuesday(second)
   for tab in [first, second] {

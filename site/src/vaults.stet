@@ -3,6 +3,7 @@ import icons { Icon }
 import router
 import ./game
 import ./records
+import ./rules/outcomes
 
 const leaving_question = "Leave before dusk?"
 
@@ -52,5 +53,8 @@ pub view VaultPicker() {
     >
       "Next vault" <Icon name={icons.chevron_right}/>
     </button>
+    if records.best_week(@number) is some(outcome) {
+      <small class="best-week">"Best week: {outcomes.brief(outcome)}"</small>
+    }
   </nav>
 }

@@ -8,6 +8,7 @@ import ../rules/sun
 import ../shelf { Shelf }
 import ../vaults
 import ./print
+import ./week { WeekSoFar }
 
 table rank(has_everyone_finished: Bool, books: Size) -> Str {
   true | _       => "A second sun"
@@ -33,6 +34,7 @@ pub view Tally(evening: Evening) {
       "This day wasn't kept, because another tab had already played it or started the week over."
     </p>
   }
+  <WeekSoFar week={evening.week} today={game.today}/>
   <Shares/>
   <div class="choices">
     <button class.primary={game.next_weekday != :monday} on.click={game.go_to_morning()}>

@@ -24,6 +24,9 @@ test "the tally lists a finished book and a begun one, and the next morning clea
   expect tab.texts(css(".shares .globes")) == ["9% on the globes"]
   expect tab.attribute(css(".bar .globes"), "style") == "width: 9%;"
 
+  expect tab.texts(css(".vaults small")) == ["Best: 1 book"]
+  expect tab.texts(css(".week :is(h3, dd)"))
+    == ["Monday · 1 of 36 this week", "1", "–", "–", "–", "–"]
   expect not tab.is_visible("Play again")
     and tab.texts(css(".ledger .primary")) == ["On to Tuesday"]
   tab.click("On to Tuesday")

@@ -2,6 +2,7 @@
 import json { Json }
 import random
 import ./daylight { Day }
+import ./outcomes { Outcome }
 import ./reading { Reader, Ticket }
 import ./roster { reader_count }
 import ./sun { Time }
@@ -16,6 +17,10 @@ pub Bookmark is Json
 pub data Entry { ticket: Ticket, bookmark: Bookmark }
 
 pub fn Entry.is_finished(self) -> Bool { @bookmark is :finished(_, _) }
+
+fn Entry.finish(self) -> (Weekday, Time)? {
+  if @bookmark is :finished(on, at) { (on, at) } else { none }
+}
 
 // An alcove's entries are in the order in which its readers come.
 pub type Week {
@@ -37,6 +42,20 @@ pub fn Week.new(seed: Int) -> Week {
 
 pub fn Week.books(self) -> Int { @entries.count(entry => entry.is_finished()) }
 pub fn Week.is_over(self) -> Bool { @books() == reader_count or @days_played == day_count }
+
+pub fn Week.books_on(self, weekday: Weekday) -> Int {
+  @entries.count(entry => entry.bookmark is :finished(on, _) and on == weekday)
+}
+
+// Returns none until the week is over.
+pub fn Week.outcome(self) -> Outcome? {
+  if not @is_over() { return none }
+  if @books() < reader_count { return :short(@books()) }
+
+  finishes = @entries.filter_map(entry => entry.finish())
+  (on, at) = finishes.max_by(((on, at)) => (Int(on), at)) else panic("a full week has books")
+  :full(on, at)
+}
 
 // How many of an alcove's readers have yet to finish, once today's `tally` is counted.
 pub fn Week.left_in(self, alcove: Int, tally: [Reader]) -> Int {

@@ -72,6 +72,7 @@ test "whatever is lit, each morning agrees with a plain list of what everyone ha
   tickets = week.entries.map(entry => entry.ticket)
   for plan in plans {
     expect not week.is_over()
+    today = week.today()
     var day = week.morning()
     for alcove in 0..6 {
       left = tickets.filter(ticket => ticket.alcove.id == alcove and not finished.has(ticket.name))
@@ -97,8 +98,9 @@ test "whatever is lit, each morning agrees with a plain list of what everyone ha
     }
 
     week = week.after(day)
+    expect week.books_on(today) == day.tally().size
     expect week.books() == finished.size and Set.of(finished).size == finished.size
   }
 
-  expect week.is_over()
+  expect week.outcome() == :short(finished.size)
 }

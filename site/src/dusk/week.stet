@@ -1,0 +1,27 @@
+// The week's books, day by day.
+import ../rules/outcomes
+import ../rules/roster { reader_count }
+import ../rules/weekdays { Weekday }
+import ../rules/weeks { Week }
+
+pub view WeekSoFar(week: Week, today: Weekday) {
+  <section class="week" class.ended={week.is_over()}>
+    <h3>
+      if week.outcome() is some(outcome) {
+        {outcomes.headline(outcome)}
+      } else {
+        "{today.label} · {week.books()} of {reader_count} this week"
+      }
+    </h3>
+    <dl>
+      for weekday in Weekday.all {
+        <div>
+          <dt><abbr title={weekday.label}>{weekday.label.first_bytes(3)}</abbr></dt>
+          <dd>
+            if Int(weekday) < week.days_played { "{week.books_on(weekday)}" } else { "–" }
+          </dd>
+        </div>
+      }
+    </dl>
+  </section>
+}
