@@ -72,6 +72,9 @@ main {
   text-wrap: balance;
 }
 
+/* A pause that has three buttons starts higher, so that it stays inside a phone's picture. */
+.notice:has(button:nth-of-type(3)) { margin-top: 22%; }
+
 /* The glass can be dragged right through a tip. */
 p.notice { pointer-events: none; }
 

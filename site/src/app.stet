@@ -56,6 +56,9 @@ view Notice() {
       <p role="status">"The sun stands still."</p>
       <button class="primary" on.click={game.run()}>"Carry on"</button>
       <button class="ghost" on.click={game.go_to_morning()}>"Start the day over"</button>
+      if game.today != :monday {
+        <button class="ghost" on.click={game.start_week_over()}>"Start the week over"</button>
+      }
     </div>
   }
 }

@@ -31,7 +31,7 @@ pub var evening: Evening? = none
 pub var phase = Phase.dawn
 pub var exposure = Exposure()
 
-// Whether the keeper is being asked about giving up the day.
+// Whether the keeper is being asked about giving up the day or the week.
 var is_asking = false
 
 tested claim if @is_asking { @phase != :running }
@@ -56,13 +56,13 @@ pub live dawn_tip: advice.Tip? = if @phase != :dawn {
 }
 
 // Whether the glass can be moved.
-pub live is_open = @phase is :dawn | :running
+pub live is_open = @phase is :dawn | :running and not @is_asking
 
 // Other files change the day through here, and only what they do to its glass is kept.
 pub fn rearrange(change: fn(edit Day)) {
   claim identical((@day.time, @day.vault, @day.readers), old (@day.time, @day.vault, @day.readers))
   claim identical(@day.weather, old @day.weather)
-  claim if old @phase is :paused | :dusk { identical(@day, old @day) }
+  claim if old @phase is :paused | :dusk or old @is_asking { identical(@day, old @day) }
 
   if not @is_open { return }
   var changed = copy @day
@@ -95,10 +95,13 @@ fn is_in_progress() -> Bool {
 pub fn may_give_up(question: Str, accept: Str) -> Bool {
   if not is_in_progress() { return true }
 
+  await ask(question, cost_of_giving_up, accept)
+}
+
+fn ask(question: Str, cost: Str, accept: Str) -> Bool {
   pause()
   @is_asking = true
-  is_sure =
-    await dialog.confirm(question, detail: cost_of_giving_up, accept: accept, decline: "Stay")
+  is_sure = await dialog.confirm(question, detail: cost, accept: accept, decline: "Stay")
   @is_asking = false
   is_sure
 }
@@ -107,6 +110,15 @@ pub action go_to_morning() {
   skip if running
 
   if await may_give_up("Start the day over?", "Start over") { give_up() }
+}
+
+pub action start_week_over() {
+  skip if running
+
+  cost = "This week's books and pages won't be kept. Your bests will."
+  if not await ask("Start the week over?", cost, "Start over") { return }
+  saved_weeks.forget(@week.seed)
+  give_up()
 }
 
 // This has its own name so that app.stet's claims can tell it from following the address, where

@@ -1,5 +1,8 @@
 import test_tabs { BrowserTab, css, wait }
-import ./helpers { finish_two_books, first_mirror, light_both, open_vault, position }
+import ./helpers {
+  after_short_monday, card, finish_two_books, first_mirror, light_both, open_saved, open_vault,
+  play_dark_day, position,
+}
 
 with test_tabs
 
@@ -93,4 +96,67 @@ test "Back asks its own question over this one, and the sun can run after either
   }
 
   expect tab.is_visible("Pause")
+}
+
+test "starting the week over asks first, at dawn, in a pause and at dusk, and keeps the bests" {
+  set_time_limit(3m)
+  tab = open_saved(after_short_monday())
+  tab.store(:local, "records", `[{"vault":1,"books":1}]`)
+  tab.store(:local, "week-records", `[{"vault":1,"outcome":{"short":31}}]`)
+  match each(Phase.dawn, Phase.paused, Phase.dusk) {
+    :dawn => tab.press("1")
+    :paused => for key in ["1", "p", "p"] { tab.press(key) }
+    else => play_dark_day(tab)
+  }
+
+  before = (tab.screen(), tab.stored(:local, "weeks"))
+  tab.click("Start the week over")
+  expect tab.texts(css("dialog h2")) == ["Start the week over?"] and tab.is_focused("Stay")
+  for key in ["p", "shift+a", "x"] { tab.press(key) }
+  wait(5s)
+  tab.click("Stay")
+  wait(5s)
+  expect (tab.screen(), tab.stored(:local, "weeks")) == before
+
+  tab.click("Start the week over")
+  tab.click("Start over")
+  for _ in 0..2 {
+    expect tab.is_visible("Monday · 0 of 36 this week") and card(tab, 0)[2] == "0 of 224 pages"
+    expect tab.texts(css(".vaults small")) == ["Best: 1 book", "Best week: 31 of 36"]
+    expect tab.is_visible("Begin")
+    tab.reload()
+  }
+}
+
+test "Monday has no week to start over, at dawn or in a pause" {
+  tab = open_vault()
+  expect not tab.is_visible("Start the week over")
+  for key in ["p", "p"] { tab.press(key) }
+  expect tab.is_visible("Start the day over") and not tab.is_visible("Start the week over")
+}
+
+test "Back at dawn withdraws the question about the week, and the week stays" {
+  tab = open_saved(after_short_monday())
+  tab.click("Next vault")
+  tab.click("Previous vault")
+  tab.click("Start the week over")
+  tab.back()
+  expect tab.count(css("dialog")) == 0 and tab.is_visible("Vault 2")
+  tab.forward()
+  expect tab.is_visible("Tuesday · 1 of 36 this week")
+  tab.click("Begin")
+  expect tab.is_visible("Pause")
+}
+
+test "a pause's three buttons are inside the picture on a phone either way up" {
+  set_time_limit(2m)
+  tab = open_saved(after_short_monday())
+  for key in ["p", "p"] { tab.press(key) }
+  for (width, height) in [(320, 600), (390, 800), (844, 390), (667, 375)] {
+    tab.resize(width, height)
+    buttons = tab.bounding_boxes(css(".notice button"))
+    picture = tab.bounding_box(css("#vault"))
+    expect buttons.size == 3
+      and buttons.all(box => box.y + box.height <= picture.y + picture.height)
+  }
 }

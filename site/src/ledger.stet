@@ -28,6 +28,9 @@ pub view Ledger() {
   <ul class="desks" aria-label="Alcoves">
     for desk in game.all_desks { <Card desk={desk}/> }
   </ul>
+  if game.phase == :dawn and game.today != :monday {
+    <button class="ghost" on.click={game.start_week_over()}>"Start the week over"</button>
+  }
 }
 
 view Hour() {

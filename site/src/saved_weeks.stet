@@ -17,3 +17,5 @@ pub fn latest(vault: Int) -> Week { diary.latest(@saved.value, vault) }
 pub fn upcoming(vault: Int) -> Week { diary.upcoming(@saved.value, vault) }
 
 pub fn keep(week: Week, day: Day) -> Bool { @saved.change(all => diary.keep(edit all, week, day)) }
+
+pub fn forget(vault: Int) { @saved.change(all => diary.forget(edit all, vault)) }

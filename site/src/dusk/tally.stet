@@ -47,6 +47,9 @@ pub view Tally(evening: Evening) {
     <button on.click={print.save("daylight-vault-{vaults.number}-{game.today.name}.svg")}>
       <Icon name={icons.download}/>"Save picture"
     </button>
+    if game.next_weekday != :monday {
+      <button class="ghost" on.click={game.start_week_over()}>"Start the week over"</button>
+    }
   </div>
   <Books/>
 }

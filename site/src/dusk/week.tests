@@ -17,6 +17,7 @@ test "after four dark days the week ends on Friday, and playing again gives Mond
       expect tab.is_visible("{Weekday.all[i].label} · 1 of 36 this week")
       expect by_day(tab) == ["1"] + List<Text>.filled(i, "0") + List<Text>.filled(4 - i, "–")
       expect tab.texts(css(".vaults small")) == ["Best: 0 books"]
+      expect tab.is_visible("Start the week over")
       tab.click("On to {day}")
     }
 
@@ -27,7 +28,7 @@ test "after four dark days the week ends on Friday, and playing again gives Mond
 
   expect tab.is_visible("1 of 36 books this week") and by_day(tab) == ["1", "0", "0", "0", "0"]
   expect tab.texts(css(".week dt")) == ["Mon", "Tue", "Wed", "Thu", "Fri"]
-  expect tab.is_visible("Best week: 1 of 36")
+  expect tab.is_visible("Best week: 1 of 36") and not tab.is_visible("Start the week over")
   tab.click("Play again")
   expect tab.count(css("dialog")) == 0 and tab.is_visible("Monday · 0 of 36 this week")
   expect tab.is_visible("6:00 am") and card(tab, 0)[2] == "0 of 224 pages"
