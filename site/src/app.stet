@@ -9,6 +9,8 @@ import ./game
 import ./help { Help }
 import ./keys
 import ./ledger { Ledger }
+import ./rules/diary
+import ./saved_weeks
 import ./scene/stage { Stage }
 import ./vaults { VaultPicker }
 
@@ -22,6 +24,10 @@ claim before router.push(_) {
 }
 
 claim never uses game.start_over except [game.give_up, game.follow_address]
+
+// Nor does any throw away a saved week. Its only other change is a dusk that carries it on.
+claim before saved_weeks.forget(_) { dialog.confirm returned true }
+claim never uses diary.forget except [saved_weeks.forget, diary.keep]
 
 view Page() {
   <main class="dark" on.keydown={keys.press(event)}>

@@ -156,6 +156,7 @@ pub fn toggle_pause() {
 }
 
 fn pass_time(milliseconds: Size) {
+  proved require @day.weather.is_steady(@day.time, milliseconds)
   claim daylight.keeps_progress(@day.readers, old @day.readers)
 
   (start, shining) = (@day.time, @legs)

@@ -27,7 +27,7 @@ pub type Day {
   claim every method { keeps_progress(@readers, old @readers) }
 
 // Whether everyone who's ahead of this reader for their alcove has finished.
-spec fn has_turn_come(readers: [Reader], index: Int) -> Bool {
+pub spec fn has_turn_come(readers: [Reader], index: Int) -> Bool {
   0 <= index < readers.size and every ahead in 0..index {
     readers[ahead].ticket.alcove.id != readers[index].ticket.alcove.id
       or readers[ahead].has_finished()
@@ -56,6 +56,9 @@ pub spec fn only_glass_moved(now: Day, was: Day) -> Bool {
 pub fn Day.new(seed: Int) -> Day {
   claim result.time == 0 and every reader in result.readers { reader.time_read == 0 }
 
+  claim result.readers.size == 18
+  claim every reader in result.readers { roster.titles.has(reader.ticket.book.title) }
+
   // A ray tells the glass that it's leaving by its id, so no two may share one.
   claim every i, glass in result.glasses { glass.id == i }
 
@@ -67,11 +70,28 @@ pub fn Day.new(seed: Int) -> Day {
 
 // Any day of the week, at dawn. The vault and the glass are as on Monday.
 pub fn Day.at_dawn(seed: Int, weather: Weather, readers: List<Reader>) -> Day {
+  proved require every later in 0..readers.size {
+    every earlier in 0..later {
+      readers[earlier].ticket.book.title != readers[later].ticket.book.title
+    }
+  }
+
+  proved require every i, reader in readers {
+    reader.visit == :expected or has_turn_come(readers, i)
+  }
+
+  claim result.time == 0 and identical((result.weather, result.readers), (weather, readers))
+
   Day { ..Day(seed), weather, readers }
 }
 
 pub fn Day.has_everyone_finished(self) -> Bool { @readers.all(reader => reader.has_finished()) }
-pub fn Day.is_over(self) -> Bool { @time == sun.dusk or @has_everyone_finished() }
+
+pub fn Day.is_over(self) -> Bool {
+  claim result == (@time == 180_000 or every reader in @readers { reader.pages_left() == 0 })
+
+  @time == sun.dusk or @has_everyone_finished()
+}
 
 // How far all of the day's readers have got, counting what they'd read on earlier days.
 pub fn Day.pages_read(self) -> Int { @readers.sum(reader => reader.pages_read()) }
@@ -135,6 +155,12 @@ pub fn Day.legs(self) -> List<Leg> {
 // However the glass is set, the six globes together get no more than the sun gives.
 pub proof fn globes_share_one_sun(day: Day) {
   claim on_all_globes(day.legs()) <= day.sunlight() * candle
+  claim on_all_globes(day.legs()) <= sun.candles(day.time) * candle
+  claim every hour in day.weather.cloudy_hours {
+    if 15_000 * hour <= day.time < 15_000 * (hour + 1) {
+      2 * on_all_globes(day.legs()) <= sun.candles(day.time) * candle
+    }
+  }
 
   no_leg_counts_twice(day.legs())
 }

@@ -10,6 +10,8 @@ pub fn latest(saved: [SavedWeek], vault: Int) -> Week {
 
 // The week whose morning comes next.
 pub fn upcoming(saved: [SavedWeek], vault: Int) -> Week {
+  claim result.seed == vault and not result.is_over()
+
   week = latest(saved, vault)
   if week.is_over() { Week(vault) } else { week }
 }
@@ -17,10 +19,19 @@ pub fn upcoming(saved: [SavedWeek], vault: Int) -> Week {
 // Saves a day that began as `week`'s morning. Returns false, and changes nothing, if another tab
 // has moved the saved week on or started it over since then.
 pub fn keep(edit saved: List<SavedWeek>, week: Week, day: Day) -> Bool {
+  require not week.is_over() and week.leads_to(day)
+  claim result == (upcoming(old saved, week.seed).saved() == week.saved())
+  claim if result and latest(saved, week.seed) returns kept { identical(kept, week.after(day)) }
+  claim if not result { identical(saved, old saved) }
+  claim every other in old saved { other.vault == week.seed or saved.has(other) }
+
   if upcoming(saved, week.seed).saved() != week.saved() { return false }
 
   forget(edit saved, week.seed)
-  saved.push(week.after(day).saved())
+  closed = week.after(day)
+  saved.push(closed.saved())
+  proof weeks.comes_back_as_saved(closed)
+  prove identical(saved.first_where(it => it.vault == week.seed), some(closed.saved()))
   true
 }
 

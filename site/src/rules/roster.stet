@@ -19,7 +19,7 @@ const names: List<Text> = [
   "Yara",
 ]
 
-const titles: List<Text> = [
+pub const titles: List<Text> = [
   "A History of Moths", "On Borrowed Light", "The Salt Almanac", "Letters to a Mole",
   "An Atlas of Echoes", "The Patient Root", "Minor Eclipses", "A Grammar of Bees",
   "The Well Digger", "Notes on Dust", "The Ninth Stair", "Lost Weathers",
@@ -49,6 +49,8 @@ pub fn tickets(edit rng: Rng, vault: Vault) -> List<Ticket> {
   claim every later in 0..result.size {
     every earlier in 0..later { result[earlier].book.title != result[later].book.title }
   }
+
+  claim result.size == 18 and every ticket in result { titles.has(ticket.book.title) }
 
   // Only the first two are there at dawn, and they have an alcove each.
   claim every i, ticket in result {
@@ -83,11 +85,23 @@ pub fn tickets(edit rng: Rng, vault: Vault) -> List<Ticket> {
 
 // The rest of the week's readers, three more to an alcove.
 pub fn later_tickets(edit rng: Rng, vault: Vault) -> List<Ticket> {
+  claim result.size == 18 and every ticket in result { not titles.has(ticket.book.title) }
+  claim every later in 0..result.size {
+    every earlier in 0..later { result[earlier].book.title != result[later].book.title }
+  }
+
   chosen_names = rng.sample(later_names, reader_count - monday_count)
   chosen_titles = rng.sample(later_titles, reader_count - monday_count)
 
+  prove every later in 0..chosen_titles.size {
+    every earlier in 0..later { chosen_titles[earlier] != chosen_titles[later] }
+  }
+
   var issued = List<Ticket>()
   for i, title in chosen_titles {
+    invariant issued.size == i
+    invariant every at, ticket in issued { ticket.book.title == chosen_titles[at] }
+
     issued.push(Ticket {
       name: chosen_names[i],
       book: Book { title, pages: page_count(edit rng) },

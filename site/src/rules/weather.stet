@@ -10,6 +10,12 @@ pub data Weather { cloudy_hours: List<Int> = [] }
 
 // Monday is clear, and each day has one more cloudy hour than the last.
 pub fn forecast(seed: Int, weekday: Weekday) -> Weather {
+  claim result.cloudy_hours.size == Int(weekday)
+  claim every hour in result.cloudy_hours { 8 <= 6 + hour < 16 }
+  claim every i in 1..result.cloudy_hours.size {
+    result.cloudy_hours[i - 1] < result.cloudy_hours[i]
+  }
+
   var rng = random.stream(seed, Int(weekday))
   Weather { cloudy_hours: rng.sample(hours_that_may_cloud, Int(weekday)).sorted() }
 }
@@ -17,11 +23,26 @@ pub fn forecast(seed: Int, weekday: Weekday) -> Weather {
 pub fn Weather.is_cloudy(self, time: Time) -> Bool { @cloudy_hours.has(time / sun.hour) }
 
 pub fn Weather.candles(self, time: Time) -> Size {
+  claim if (any hour in @cloudy_hours { 15_000 * hour <= time < 15_000 * (hour + 1) }) {
+    2 * result <= sun.candles(time) <= 2 * result + 1
+  } else {
+    result == sun.candles(time)
+  }
+
   if @is_cloudy(time) { sun.candles(time) / 2 } else { sun.candles(time) }
+}
+
+pub spec fn Weather.is_steady(self, time: Time, milliseconds: Int) -> Bool {
+  every moment in time..time + milliseconds {
+    @cloudy_hours.has(moment / 15_000) == @is_cloudy(time)
+  }
 }
 
 // How many of the next `milliseconds` can pass with no cloud coming or going. They do on the hour.
 pub fn Weather.steady_for(self, time: Time, milliseconds: Size) -> Size {
+  claim result <= milliseconds and (result > 0 or milliseconds == 0)
+  claim @is_steady(time, result)
+
   if @cloudy_hours.is_empty() {
     milliseconds
   } else {

@@ -28,15 +28,35 @@ pub type Week {
   pub readonly days_played: Int,
   pub readonly entries: List<Entry>,
 }
+  claim 0 <= @days_played <= day_count and @entries.size == reader_count
+  claim every i, entry in @entries { identical(entry.ticket, list(@seed)[i]) }
+  claim every entry in @entries { entry.is_possible(@days_played) }
+  // No two readers have the same book, and each has one bookmark, so no book counts twice.
+  claim every later in 0..@entries.size {
+    every earlier in 0..later {
+      @entries[earlier].ticket.book.title != @entries[later].ticket.book.title
+    }
+  }
 
-pub fn Week.new(seed: Int) -> Week {
+// Everyone who comes to a vault in a week.
+fn list(seed: Int) -> List<Ticket> {
+  claim result.size == reader_count
+  claim every later in 0..result.size {
+    every earlier in 0..later { result[earlier].book.title != result[later].book.title }
+  }
+
   monday = Day(seed)
 
   // Each day has one of the seed's streams, and this is the next, so Monday's is left alone.
   var rng = random.stream(seed, day_count)
-  tickets =
-    monday.readers.map(reader => reader.ticket) + roster.later_tickets(edit rng, monday.vault)
-  entries = tickets.map(ticket => Entry { ticket, bookmark: :unfinished(0) })
+  monday.readers.map(reader => reader.ticket) + roster.later_tickets(edit rng, monday.vault)
+}
+
+pub fn Week.new(seed: Int) -> Week {
+  claim result.seed == seed and result.days_played == 0
+  claim every entry in result.entries { entry.bookmark == :unfinished(0) }
+
+  entries = list(seed).map(ticket => Entry { ticket, bookmark: :unfinished(0) })
   Week { seed, days_played: 0, entries }
 }
 
@@ -49,6 +69,20 @@ pub fn Week.books_on(self, weekday: Weekday) -> Int {
 
 // Returns none until the week is over.
 pub fn Week.outcome(self) -> Outcome? {
+  claim match result {
+    none => @days_played < 5 and @books() < 36
+    some(:short(books)) => @days_played == 5 and books == @books() and books < 36
+    some(:full(on, at)) => @books() == 36
+      and any entry in @entries { entry.bookmark == :finished(on, at) }
+  }
+
+  // A full week is timed by its last book.
+  claim every entry in @entries {
+    if result is some(:full(last_on, last_at)) and entry.bookmark is :finished(on, at) {
+      Int(on) < Int(last_on) or (on == last_on and at <= last_at)
+    }
+  }
+
   if not @is_over() { return none }
   if @books() < reader_count { return :short(@books()) }
 
@@ -70,11 +104,53 @@ pub fn Week.today(self) -> Weekday {
   Weekday.all[@days_played]
 }
 
+// Whether this is the entry's reader, with the same book, need and alcove.
+spec fn Entry.is_for(self, reader: Reader) -> Bool {
+  identical(reader.ticket, Ticket { ..@ticket, due: reader.ticket.due })
+}
+
+spec fn unfinished_in(entries: [Entry], alcove: Int) -> Int {
+  entries.count(entry => entry.ticket.alcove.id == alcove and not entry.is_finished())
+}
+
 pub fn Week.morning(self) -> Day {
   require not @is_over()
 
+  // Whoever comes has a book unfinished, and just what they'd read of it.
+  claim every reader in result.readers {
+    any entry in @entries {
+      entry.is_for(reader) and entry.bookmark == :unfinished(reader.time_read)
+    }
+  }
+
+  // An alcove gets its first three unfinished readers, and no more.
+  claim every i, entry in @entries {
+    if not entry.is_finished() and unfinished_in(@entries[..i], entry.ticket.alcove.id) < 3 {
+      any reader in result.readers { entry.is_for(reader) }
+    }
+  }
+
+  claim every alcove in 0..6 {
+    result.readers.count(reader => reader.ticket.alcove.id == alcove)
+      == min(3, unfinished_in(@entries, alcove))
+  }
+
+  claim @leads_to(result)
+  claim result.time == 0 and identical(result.weather, weather.forecast(@seed, @today()))
+
   var readers = List<Reader>()
-  for entry in @entries {
+  for at, entry in @entries {
+    invariant every i, done in @entries[..at] {
+      if not done.is_finished() and unfinished_in(@entries[..i], done.ticket.alcove.id) < 3 {
+        any reader in readers { done.is_for(reader) }
+      }
+    }
+
+    invariant every alcove in 0..6 {
+      readers.count(reader => reader.ticket.alcove.id == alcove)
+        == min(3, unfinished_in(@entries[..at], alcove))
+    }
+
     :unfinished(time_read) = entry.bookmark else continue
     ahead = readers.count(reader => reader.ticket.alcove.id == entry.ticket.alcove.id)
     if ahead >= readers_to_an_alcove_each_day { continue }
@@ -87,9 +163,42 @@ pub fn Week.morning(self) -> Day {
   Day.at_dawn(@seed, weather.forecast(@seed, @today()), readers)
 }
 
+// Whether each of the day's readers has a book that this week left unfinished, and has lost no page
+// of it.
+pub fn Week.leads_to(self, day: Day) -> Bool {
+  day.readers.all(reader => @entries.any(entry => {
+    entry.ticket.book == reader.ticket.book
+      and entry.bookmark is :unfinished(time_read)
+      and time_read / reading.page_time <= reader.pages_read()
+  }))
+}
+
 // The week once `day`, which began as its morning, has reached dusk.
 pub fn Week.after(self, day: Day) -> Week {
-  require not @is_over()
+  require not @is_over() and @leads_to(day)
+  claim result.seed == @seed and result.days_played == @days_played + 1
+
+  // Each of the day's readers has their place marked, and nobody else's bookmark moves.
+  claim every i, entry in @entries {
+    every reader in day.readers {
+      if reader.ticket.book.title == entry.ticket.book.title {
+        result.entries[i].bookmark == match reader.visit {
+          :finished(at) => :finished(@today(), at)
+          else => :unfinished(reader.time_read)
+        }
+      }
+    }
+  }
+
+  claim every i, entry in @entries {
+    result.entries[i].bookmark == entry.bookmark
+      or any reader in day.readers { reader.ticket.book.title == entry.ticket.book.title }
+  }
+
+  // A finished book stays on the day that it was counted.
+  claim every i, entry in @entries {
+    if entry.is_finished() { result.entries[i].bookmark == entry.bookmark }
+  }
 
   entries = @entries.map(entry => {
     reader = day.readers.first_where(reader => reader.ticket.book.title == entry.ticket.book.title)
@@ -108,6 +217,18 @@ fn bookmark_of(reader: Reader, today: Weekday) -> Bookmark {
   }
 }
 
+// Whoever comes on two days running has what they'd read at dusk, and hadn't finished.
+pub proof fn nothing_changes_overnight(week: Week, day: Day) {
+  require not week.is_over() and week.leads_to(day) and not week.after(day).is_over()
+  claim every was in day.readers {
+    every now in week.after(day).morning().readers {
+      if now.ticket.book.title == was.ticket.book.title {
+        now.time_read == was.time_read and not was.has_finished()
+      }
+    }
+  }
+}
+
 // What's saved of a week. The rest follows from the vault's number.
 pub data SavedWeek { vault: Int, days_played: Int, bookmarks: List<Bookmark> }
 pub SavedWeek is Json
@@ -119,6 +240,8 @@ pub fn Week.saved(self) -> SavedWeek {
 
 // Returns none if the bookmarks don't fit the vault's list.
 pub fn restore(saved: SavedWeek) -> Week? {
+  claim if result is some(week) { week.saved() == saved }
+
   if not (0 <= saved.days_played <= day_count) or saved.bookmarks.size != reader_count {
     return none
   }
@@ -128,6 +251,10 @@ pub fn restore(saved: SavedWeek) -> Week? {
     List.filled_by(reader_count, i => Entry { ..blank.entries[i], bookmark: saved.bookmarks[i] })
   if not entries.all(entry => entry.is_possible(saved.days_played)) { return none }
   Week { seed: saved.vault, days_played: saved.days_played, entries }
+}
+
+pub proof fn comes_back_as_saved(week: Week) {
+  claim if restore(week.saved()) returns restored { identical(restored, some(week)) }
 }
 
 fn Entry.is_possible(self, days_played: Int) -> Bool {
