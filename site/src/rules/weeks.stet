@@ -231,7 +231,7 @@ pub proof fn nothing_changes_overnight(week: Week, day: Day) {
 
 // What's saved of a week. The rest follows from the vault's number.
 pub data SavedWeek { vault: Int, days_played: Int, bookmarks: List<Bookmark> }
-pub SavedWeek is Json
+pub SavedWeek is Json { is_saved = true }
 
 pub fn Week.saved(self) -> SavedWeek {
   bookmarks = @entries.map(entry => entry.bookmark)
