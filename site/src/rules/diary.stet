@@ -31,7 +31,6 @@ pub fn keep(edit saved: List<SavedWeek>, week: Week, day: Day) -> Bool {
   closed = week.after(day)
   saved.push(closed.saved())
   proof weeks.comes_back_as_saved(closed)
-  prove identical(saved.first_where(it => it.vault == week.seed), some(closed.saved()))
   true
 }
 

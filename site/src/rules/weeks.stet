@@ -140,6 +140,7 @@ pub fn Week.morning(self) -> Day {
 
   var readers = List<Reader>()
   for at, entry in @entries {
+    // The morning's list is right for the entries that have been looked at so far.
     invariant every i, done in @entries[..at] {
       if not done.is_finished() and unfinished_in(@entries[..i], done.ticket.alcove.id) < 3 {
         any reader in readers { done.is_for(reader) }
