@@ -1,6 +1,7 @@
 import test_tabs { BrowserTab, css, wait }
 import ./helpers {
-  drag, finish_two_books, first_mirror, first_pane, lines_of, open_vault, quills_globe,
+  after_short_monday, drag, finish_two_books, first_mirror, first_pane, lines_of, open_saved,
+  open_vault, quills_globe,
 }
 import ./rules/geometry { point }
 
@@ -148,4 +149,9 @@ test "on laptops, tablets and phones, news covers nothing below ground, nor the 
 test "random clicks and keys break nothing" {
   set_time_limit(2m)
   open_vault().run_random_steps(80)
+}
+
+test "random clicks and keys break nothing in midweek" {
+  set_time_limit(2m)
+  open_saved(after_short_monday()).run_random_steps(80)
 }

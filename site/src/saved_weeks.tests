@@ -119,6 +119,15 @@ test "one vault's unreadable week leaves another's as it was" {
   expect_tuesday(tab)
 }
 
+test "the next dusk saves over a week that couldn't be read" {
+  set_time_limit(3m)
+  tab = open_vault()
+  tab.store(:local, "weeks", each("moths", `[{"vault":1,"bookmarks":"eaten"}]`))
+  play_dark_day(tab)
+  tab.reload()
+  expect tab.is_visible("Tuesday · 0 of 36 this week")
+}
+
 test "the week goes on in its tab when the browser can't save it" {
   set_time_limit(3m)
   tab = open_saved(after_short_monday())

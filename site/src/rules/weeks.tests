@@ -104,3 +104,20 @@ test "whatever is lit, each morning agrees with a plain list of what everyone ha
 
   expect week.outcome() == :short(finished.size)
 }
+
+test "a keeper who never lets the beam idle finishes the week, which ends with its last book" {
+  set_time_limit(2m)
+  var week = Week(each(1..=3)), day = week.morning()
+  while not week.is_over() {
+    day = week.morning()
+    while not day.is_over() {
+      seated = day.readers.filter(reader => reader.visit == :seated)
+      tend(edit day, seated.min_by(reader => reader.pages_left())?.ticket.alcove.id else 0, 1000)
+    }
+
+    week = week.after(day)
+  }
+
+  expect week.outcome() == :full(Weekday.all[week.days_played - 1], day.time)
+  expect day.time < 180_000 and Weekday.all.sum(weekday => week.books_on(weekday)) == 36
+}
