@@ -44,6 +44,8 @@ The page asks before you start a day or a week over, or leave or reload in the m
 ## Limits
 
 - A day isn't saved until its dusk, and doesn't outlast a reload before then.
+- A browser can't lock its storage, so if two tabs reach dusk within a few milliseconds, both may say that their day was kept. Only one is, and it's kept whole.
+- If the browser's storage is full or refused, the page says so, and the week lasts only until its tab is closed or reloaded.
 - Nothing is asked before you leave the dawn's glass, or an unsaved picture at dusk. "On to Tuesday" and "Play again" act at once.
 - Crowded glass may lose light, by the limits under "Only spent light vanishes".
 - The vault's text is under 10 screen pixels in a picture that's under 360 wide. Between 600 and about 830, its smallest words are too.
@@ -53,7 +55,9 @@ The page asks before you start a day or a week over, or leave or reload in the m
 
 The proofs hold for any arrangement of glass, for calls that return. Those about light cover `Day.legs`, the rays that the readers and the page use.
 
-**A split beam never carries more light than it had.** It's proved that every ray is either the sun's, or starts where another struck glass: reflected with all of its light by a mirror, or reflected or let straight through with half of it by a pane. The six globes together get no more than the sun gives. Light is counted in whole hundredths of a candle, so rounding adds none.
+**A split beam never carries more light than it had.** It's proved that every ray is either the sun's, or starts where another struck glass: reflected with all of its light by a mirror, or reflected or let straight through with half of it by a pane. The six globes together get no more than the sun gives at that moment, which in a cloudy hour is half, rounded down. No step of the day runs across a cloud's edge. Light is counted in whole hundredths of a candle, so rounding adds none.
+
+**Clouds keep to their hours.** It's proved that Monday has none, that each later day has one more, and that they're different whole hours between 8 am and 4 pm. That the forecast, the bar and the picture show those hours is only tested.
 
 **Only spent light vanishes.** A ray is dropped at a glass once it's under a fifth of a candle, or after 16 bounces, and going through a pane counts as one. It's proved that all the rest of the sun's light lands on something or leaves the picture. Nothing limits how much is dropped, and with all nine glasses in a heap it can be about half. Two glasses that overlap in one line act as if one were just in front of the other, which is only tested.
 
@@ -63,16 +67,22 @@ The proofs hold for any arrangement of glass, for calls that return. Those about
 
 **Every mirror slips.** It's proved that each step of the day turns every hung mirror and pane at its own rate, and leaves those in the rack alone. That the rate is between 0.03 and 0.07 degrees a second is checked whenever a glass is made.
 
-**Each finished book counts once.** It's proved that the tally holds each reader who has reached their last page exactly once, that nobody finishes again, and that no two readers have the same book.
+**Each finished book counts once.** It's proved that the tally holds each reader who has reached their last page exactly once, that nobody finishes again, and that no two readers in a week have the same book. It's also proved that nobody who has finished comes on a later morning, and that their book stays on the day that it was counted. The ledger's sums, and that no name comes twice, are only tested.
 
-**Pages are never lost in the dark.** It's proved that no step of the day lowers anyone's page count, and any method that's added to `Day` has to prove the same. It's also proved that the pointer and each key's command can only move and turn glass, that pausing and going on leave the day as it was, and that glass can't be rearranged in a pause or at dusk. These last proofs rest on Stet's experimental model of a page, and are about functions in game.stet, hand.stet and keys.stet. That the buttons, events and tasks call the right ones is only tested, as is that the clock stops in a pause and while the help is open. Starting over, or going to another vault, begins a new day with no pages read.
+**Pages are never lost in the dark.** It's proved that no step of the day lowers anyone's page count, and any method that's added to `Day` has to prove the same. It's also proved that the pointer and each key's command can only move and turn glass, that pausing and going on leave the day as it was, and that glass can't be rearranged in a pause or at dusk. These last proofs rest on Stet's experimental model of a page, and are about functions in game.stet, hand.stet and keys.stet. That the buttons, events and tasks call the right ones is only tested, as is that the clock stops in a pause and while the help is open. Starting the day over, or going to another vault, drops what has been read since dawn.
 
-**No button throws away a day until you've said yes.** It's proved, by the same model of a page, that a button starts the day over or opens another vault only after a yes, or after finding that it's dawn or dusk. That covers buttons that are added later, if they go through `game.start_over` or `router.push`. It's also proved that the function that resumes the day does nothing while the page is waiting for an answer. It's only tested that a yes acts, that a no loses nothing, that the clock and the keys stop while a question is open, and that the browser asks at Back, Forward or a reload.
+**Nobody loses or gains a page overnight.** It's proved that dusk marks the place of each of the day's readers and moves no other bookmark, and that a morning brings each alcove's first three unfinished readers, with the same book and need and just what they'd read. That the day which is closed has that week's books, with no page lost, is checked at every dusk. Who is seated at dawn is only tested.
 
-The rest is only tested: the sun's course, aiming, where the pointer and the keys put the glass, the tips, the seeding, the best tallies, the picture and percentages at dusk, the size and fit of the text at 390 by 800, 844 by 390 and 1366 by 800, and that the page draws what the rules work out. No test listens to the chime, or judges the color of a glow.
+**A day is kept only from the saved morning.** It's proved that the rule for saving keeps a day just when the saved week leads to the morning that it began from, that otherwise it changes nothing, and that it leaves other vaults' weeks alone. It's also proved that a week comes back from its saved form as it was. Writing that form to the browser, reading it back, and what two real tabs do are only tested.
+
+**The week ends when it should.** It's proved that a day is over just at 6 pm or when all of its readers have finished, that a week has an outcome just when it has 36 books or five days, and that a full week is timed by its last book. Which of two weeks is the better is only tested.
+
+**No button throws away a day or a week until you've said yes.** It's proved, by the same model of a page, that a button starts the day over or opens another vault only after a yes, or after finding that it's dawn or dusk. A saved week is forgotten only after a yes. That covers buttons that are added later, if they go through `game.start_over`, `router.push` or `diary.forget`. It's also proved that the function that resumes the day does nothing while the page is waiting for an answer. It's only tested that a yes acts, that a no loses nothing, that the clock and the keys stop while a question is open, and that the browser asks at Back, Forward or a reload.
+
+The rest is only tested: the sun's course, aiming, where the pointer and the keys put the glass, the tips, the seeding, the best days and weeks, the picture and percentages at dusk, the size and fit of the text at 390 by 800, 844 by 390 and 1366 by 800, and that the page draws what the rules work out. No test listens to the chime, or judges the color of a glow or the shape of a cloud.
 
 ## The code
 
-In site/src, rules/ has the plain types and functions, with the claims. Start at daylight.stet, and then optics.stet. game.stet holds the day and its clock, and hand.stet and keys.stet take the input. scene/ draws the day, and dusk/ its end.
+In site/src, rules/ has the plain types and functions, with the claims. Start at daylight.stet, and then optics.stet, weeks.stet and diary.stet. game.stet holds the day and its clock, saved_weeks.stet and records.stet what the browser keeps, and hand.stet and keys.stet take the input. scene/ draws the day, and dusk/ its end.
 
-The page uses Stet's look, icons, dialog, toasts, shortcuts and data_table. It leaves out tooltips, since everything that has to be read in play is written beside its globe, where it works by touch too.
+The page uses Stet's look, icons, dialog, toasts, shortcuts and data_table. It leaves out tooltips, since everything that has to be read in play is written beside its globe, where it works by touch too. The week's five figures at dusk are a plain list, and not a data_table.
