@@ -33,9 +33,11 @@ The page asks before you start a day or a week over, or leave or reload in the m
 
 **Clouds.** Tuesday has one cloudy hour, Wednesday two, Thursday three and Friday four. They're different whole hours between 8 am and 4 pm, and are marked on the day's bar. In one, the sun gives half its usual candles, rounded down.
 
-**Dusk** comes at 6 pm, or at once when all the day's readers have finished, which ranks "A second sun". Its tally, pages read, picture and percentages cover that day alone. Begun books are listed with their whole progress, even if nobody opened them that day.
+**Closing time.** If anyone who's seated at 6 pm has 30 pages or fewer to go, dusk waits until they've all finished, and three seconds at the most. It waits for one who's in the dark too, since they still need their light to read, and the glass still slips and can be moved. The clock and the sun stay at 6:00 pm, and the ledger's advice names the reader, or counts them. Everyone else stops where they are: nobody sets out, walks or sits down, and the other seated readers' captions say "Stopped for the day". What's read at closing time counts for that day, and a book is finished at 6:00 pm, after the day's others. Pauses, the help and the questions work as usual.
 
-**The week ends** with the 36th book, or at Friday's dusk. Each vault keeps its best day's tally, and its best week that has ended: more books win, and between two full weeks the earlier finish does. "Start the week over" is offered at midweek dusks, and from Tuesday at dawn and in a pause. It keeps both bests.
+**Dusk** comes at 6 pm or after closing time, or at once when all the day's readers have finished, which ranks "A second sun". Its tally, pages read, picture and percentages cover that day alone. The picture's light and the percentages stop at 6 pm, though its piles and caption count every book. Begun books are listed with their whole progress, even if nobody opened them that day.
+
+**The week ends** with the 36th book, or at Friday's dusk, and its result then comes first and largest, above the day's tally. Each vault keeps its best day's tally, and its best week that has ended: more books win, and between two full weeks the earlier finish does, with all of closing time counted as 6:00 pm. "Start the week over" is offered at midweek dusks, and from Tuesday at dawn and in a pause. It keeps both bests.
 
 **Saving.** The browser saves each vault's week at every dusk. Reloading, coming back or starting the day over gives the morning of the first day that hasn't reached dusk, or a new Monday if the week has ended or can't be read.
 
