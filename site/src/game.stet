@@ -61,7 +61,7 @@ pub live is_open = @phase is :dawn | :running and not @is_asking
 // Other files change the day through here, and only what they do to its glass is kept.
 pub fn rearrange(change: fn(edit Day)) {
   claim identical((@day.time, @day.vault, @day.readers), old (@day.time, @day.vault, @day.readers))
-  claim identical(@day.weather, old @day.weather)
+  claim identical((@day.overtime, @day.weather), old (@day.overtime, @day.weather))
   claim if old @phase is :paused | :dusk or old @is_asking { identical(@day, old @day) }
 
   if not @is_open { return }
@@ -168,9 +168,10 @@ fn step(milliseconds: Size) {
   already_finished = @tally.size
 
   // A frame is cut at a cloud's edge, so that nobody reads into the cloud by the clear sun's light.
+  // It's cut at 6 pm too, so that the rest of it counts toward closing time.
   var left = milliseconds
   while left > 0 and not @day.is_over() {
-    steady = @day.weather.steady_for(@day.time, left)
+    steady = @day.steady_for(left)
     pass_time(steady)
     left -= steady
   }

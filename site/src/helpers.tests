@@ -77,7 +77,7 @@ pub fn finish_two_books(tab: BrowserTab) {
 }
 
 // Quill finishes, all the glass is put away when Wim has 222 of 224 pages, and the day runs to
-// dusk.
+// dusk, which waits three seconds for him.
 pub fn play_short_monday(tab: BrowserTab) {
   light_both(tab)
   wait(11s)
@@ -85,12 +85,13 @@ pub fn play_short_monday(tab: BrowserTab) {
   wait(11.25s)
   drag(tab, first_mirror, rack)
   drag(tab, point(522.0, 185.0), rack)
-  wait(160s)
+  wait(163s)
 }
 
+// This allows for closing time, in case somebody is on their last pages.
 pub fn play_dark_day(tab: BrowserTab) {
   for key in ["1", "x", "p"] { tab.press(key) }
-  wait(181s)
+  wait(184s)
 }
 
 // Saves a week, as another tab would.

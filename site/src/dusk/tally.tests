@@ -37,7 +37,7 @@ test "the tally lists a finished book and a begun one, and the next morning clea
   // A worse day doesn't replace the best, which outlasts a reload and belongs to this vault alone.
   drag(tab, first_mirror, rack)
   tab.click("Begin")
-  wait(181s)
+  wait(184s)
   expect tab.is_visible("On to Wednesday") and tab.is_visible("Friend of the moths · 0 pages read")
   expect tab.texts(css(".books td")) == ["A History of Moths", "222 of 224", "Not yet"]
   expect tab.is_visible("0% on the globes") and tab.count(css(".book")) == 0

@@ -8,14 +8,20 @@ import ./roster
 import ./sun { Time }
 import ./weather { Weather }
 
+// At closing time the clock stays at 6 pm, and dusk waits for up to this many milliseconds.
+pub const longest_overtime = 3000
+type Overtime = Int where 0 <= it <= longest_overtime
+
 // Other files may rearrange the glass, but only `advance` changes the time or a reader.
 pub type Day {
   pub readonly time: Time,
+  pub readonly overtime: Overtime = 0,
   pub readonly vault: Vault,
   pub readonly weather: Weather,
   pub readonly readers: List<Reader>,
   pub glasses: List<Glass>,
 }
+  claim @overtime == 0 or @time == sun.dusk
   // No two readers have the same book, so counting readers counts books.
   claim every later in 0..@readers.size {
     every earlier in 0..later {
@@ -47,7 +53,7 @@ pub spec fn keeps_progress(now: [Reader], was: [Reader]) -> Bool {
 // Whether the two differ in nothing but where the glass is, and how it's aimed.
 pub spec fn only_glass_moved(now: Day, was: Day) -> Bool {
   identical((now.time, now.vault, now.readers), (was.time, was.vault, was.readers))
-    and identical(now.weather, was.weather)
+    and identical((now.overtime, now.weather), (was.overtime, was.weather))
     and now.glasses.size == was.glasses.size
     and every i, glass in was.glasses { glassware.is_same_piece(now.glasses[i], glass) }
 }
@@ -87,11 +93,26 @@ pub fn Day.at_dawn(seed: Int, weather: Weather, readers: List<Reader>) -> Day {
 
 pub fn Day.has_everyone_finished(self) -> Bool { @readers.all(reader => reader.has_finished()) }
 
-pub fn Day.is_over(self) -> Bool {
-  claim result == (@time == 180_000 or every reader in @readers { reader.pages_left() == 0 })
-
-  @time == sun.dusk or @has_everyone_finished()
+// The readers for whom dusk waits. There are none before 6 pm.
+pub fn Day.stragglers(self) -> List<Reader> {
+  if @time < sun.dusk or @overtime == longest_overtime { return [] }
+  @readers.filter(reader => reader.is_on_last_pages())
 }
+
+pub fn Day.is_over(self) -> Bool {
+  spec is_anyone_near_the_end = any reader in @readers {
+    reader.visit == :seated and reader.pages_left() <= 30
+  }
+
+  claim result
+    == ((@time == 180_000 and (@overtime == 3000 or not is_anyone_near_the_end))
+      or every reader in @readers { reader.pages_left() == 0 })
+
+  (@time == sun.dusk and @stragglers().is_empty()) or @has_everyone_finished()
+}
+
+// The milliseconds that have been played since dawn, closing time included.
+pub fn Day.age(self) -> Int { @time + @overtime }
 
 // How far all of the day's readers have got, counting what they'd read on earlier days.
 pub fn Day.pages_read(self) -> Int { @readers.sum(reader => reader.pages_read()) }
@@ -196,19 +217,30 @@ fn Day.is_next_in_line(self, index: Int) -> Bool {
   @readers[..index].all(earlier => earlier.ticket.alcove.id != alcove or earlier.has_finished())
 }
 
-// Lets some milliseconds pass, under the light as it is now.
+// How many of the next `milliseconds` can pass in one step, which ends at a cloud's edge or at 6
+// pm.
+pub fn Day.steady_for(self, milliseconds: Size) -> Size {
+  if @time == sun.dusk { return milliseconds }
+  @weather.steady_for(@time, min(milliseconds, sun.dusk - @time))
+}
+
+// Lets some milliseconds pass, under the light as it is now. A step that begins before 6 pm goes no
+// further than that, and the steps after it are closing time.
 pub fn Day.advance(edit self, milliseconds: Size) {
+  spec is_after_hours = old @time == 180_000
   claim @time == min(old @time + milliseconds, sun.dusk)
+  claim @overtime == if is_after_hours { min(old @overtime + milliseconds, 3000) } else { 0 }
   claim identical((@vault, @weather), old (@vault, @weather))
   claim @readers.size == old @readers.size
   claim every i, was in old @readers { identical(@readers[i].ticket, was.ticket) }
 
-  // The traced rays alone decide who reads.
+  // The traced rays alone decide who reads, though after 6 pm it's only the last 30 pages.
   claim every i, was in old @readers {
     if was.visit == :seated
-        and light_on(old @legs(), was.ticket.alcove.id) >= was.ticket.candles * candle {
+        and light_on(old @legs(), was.ticket.alcove.id) >= was.ticket.candles * candle
+        and (not is_after_hours or was.pages_left() <= 30) {
       @readers[i].time_read
-        == min(was.time_read + @time - old @time, was.ticket.book.reading_time())
+        == min(was.time_read + @age() - old @age(), was.ticket.book.reading_time())
     } else {
       @readers[i].time_read == was.time_read
     }
@@ -221,10 +253,11 @@ pub fn Day.advance(edit self, milliseconds: Size) {
   }
 
   // A reader sets out once they're due and their turn has come, and sits down nine seconds later.
+  // Nobody does either after 6 pm.
   claim every i, was in old @readers {
     if was.visit == :expected {
       @readers[i].visit
-        == if @time >= was.ticket.due and has_turn_come(old @readers, i) {
+        == if not is_after_hours and @time >= was.ticket.due and has_turn_come(old @readers, i) {
           :arriving(@time)
         } else {
           :expected
@@ -234,7 +267,8 @@ pub fn Day.advance(edit self, milliseconds: Size) {
 
   claim every i, was in old @readers {
     if was.visit is :arriving(since) {
-      @readers[i].visit == if @time - since >= 9000 { :seated } else { was.visit }
+      @readers[i].visit
+        == if not is_after_hours and @time - since >= 9000 { :seated } else { was.visit }
     }
   }
 
@@ -247,16 +281,25 @@ pub fn Day.advance(edit self, milliseconds: Size) {
 
   // Every mirror and pane slips.
   claim @glasses.size == old @glasses.size
-  claim every i, was in old @glasses { glassware.has_slipped(@glasses[i], was, @time - old @time) }
+  claim every i, was in old @glasses {
+    glassware.has_slipped(@glasses[i], was, @age() - old @age())
+  }
 
-  elapsed = min(milliseconds, sun.dusk - @time)
-  (legs, now) = (@legs(), @time + elapsed)
+  is_closing = @time == sun.dusk
+  elapsed =
+    min(milliseconds, if is_closing { longest_overtime - @overtime } else { sun.dusk - @time })
+  (now, overtime) = if is_closing { (@time, @overtime + elapsed) } else { (@time + elapsed, 0) }
+  legs = @legs()
   @readers = List.filled_by(@readers.size, i => {
     light = light_on(legs, @readers[i].ticket.alcove.id)
-    @readers[i].after(elapsed, now, light, @is_next_in_line(i))
+    if is_closing {
+      @readers[i].after_hours(elapsed, overtime, light)
+    } else {
+      @readers[i].after(elapsed, now, light, @is_next_in_line(i))
+    }
   })
 
-  @time = now
+  (@time, @overtime) = (now, overtime)
   for edit glass in @glasses { glass.slip_for(elapsed) }
 }
 
@@ -265,5 +308,6 @@ pub fn Day.tally(self) -> List<Reader> {
   claim is_permutation(result, @readers.filter(reader => reader.has_finished()))
   claim result.size == @readers.count(reader => reader.pages_read() == reader.ticket.book.pages)
 
-  @readers.filter(reader => reader.has_finished()).sorted_by(reader => reader.finished_at() else 0)
+  finished = @readers.filter(reader => reader.has_finished())
+  finished.sorted_by(reader => (reader.finished_at() else 0) + reader.overtime)
 }

@@ -1,7 +1,7 @@
 import ./aiming
 import ./geometry { Vector, point }
 import ./grips
-import ./keeper { relay_to }
+import ./keeper { relay_to, six_pm, tend, wait_for_dusk }
 
 // The first mirror is set to throw the dawn on the upper left globe.
 fn lit_day(seed: Int) -> Day {
@@ -201,4 +201,93 @@ test "a keeper who never splits the beam finishes some books, but far from all" 
 
   expect day.tally().map(reader => reader.ticket.name) == finished
   expect 5 <= finished.size <= 12
+}
+
+fn names(readers: [Reader]) -> List<Text> { readers.map(reader => reader.ticket.name) }
+
+test "dusk waits just as long as the last 30 pages take, and not at all for 31" {
+  (read, late) = each((22_399, 1), (21_000, 1400), (19_400, 3000))
+  var day = six_pm(read)
+  tend(edit day, 0, late - 1)
+  expect not day.is_over() and names(day.stragglers()) == ["Wim"]
+  tend(edit day, 0, 1)
+  expect day.is_over() and day.tally().map(reader => reader.finished_at()) == [some(180_000)]
+  expect six_pm(19_399).is_over() and six_pm(0).is_over()
+}
+
+test "a reader in the dark is waited for three seconds, and keeps what they read in a late light" {
+  var day = six_pm(21_000)
+  day.advance(2450)
+  expect day.readers[0].time_read == 21_000
+  tend(edit day, 0, 549)
+  expect not day.is_over()
+  day.advance(250)
+  expect day.is_over() and day.age() == 183_000 and day.readers[0].time_read == 21_550
+}
+
+test "at closing time a lit reader with 31 pages to go reads nothing, and the glass still slips" {
+  var day = six_pm(22_000, 18_999)
+  relay_to(edit day, copy day.vault.alcoves[1])
+  angle = day.glasses[0].angle
+  expect day.readers[1].can_read_by(light_on(day.legs(), 1))
+  day.advance(3000)
+  expect day.readers[1].time_read == 18_999 and (day.glasses[0].angle - angle).abs() >= 0.09
+}
+
+test "nobody sets out or sits down at closing time, however nearly they had" {
+  var day = Day(1)
+  tend(edit day, 0, 22_000)
+  tend(edit day, 1, 21_999)
+  for edit glass in day.glasses { glass.stow() }
+
+  // Quill finishes at 6 pm sharp, or so that Cleo is a millisecond from her seat by then.
+  (finish, cleo) =
+    each((180_000, reading.Visit.expected), (171_000, reading.Visit.arriving(171_001)))
+  day.advance(finish - 1 - day.time)
+  tend(edit day, 1, 1)
+  if day.time < sun.dusk { day.advance(1) }
+  while day.time < sun.dusk { day.advance(sun.dusk) }
+  visits = day.readers.map(reader => reader.visit)
+  expect day.readers.any(reader => reader.ticket.name == "Cleo" and reader.visit == cleo)
+  wait_for_dusk(edit day)
+  expect day.overtime == 3000 and day.readers.map(reader => reader.visit) == visits
+}
+
+test "a book that's finished at closing time is listed after one that's finished at 6 pm sharp" {
+  var day = Day(1)
+  tend(edit day, 0, 22_399)
+  tend(edit day, 1, 21_999)
+  for edit glass in day.glasses { glass.stow() }
+  day.advance(sun.dusk - 1 - day.time)
+  tend(edit day, 1, 1)
+  tend(edit day, 0, 1)
+  expect day.tally().map(reader => (reader.ticket.name, reader.finished_at()))
+    == [("Quill", some(180_000)), ("Wim", some(180_000))]
+}
+
+type Shortfall = Int where 1 <= it <= 4000
+
+test "whoever is lit at closing time, the day agrees with a plain count of what's left to read" (
+  wim: Shortfall,
+  quill: Shortfall,
+  steps: List<(Bool, u8)>,
+) {
+  var day = six_pm(22_400 - wim, 22_000 - quill), left: List<Int> = [wim, quill], late = 0
+  var finished = List<Text>()
+  for (is_wim_lit, length) in steps {
+    expect day.is_over() == (late == 3000 or not left.any(time => 0 < time <= 3000))
+    if day.is_over() { break }
+
+    (lit, milliseconds) = (if is_wim_lit { 0 } else { 1 }, min(4 * Int(length), 3000 - late))
+    relay_to(edit day, copy day.vault.alcoves[lit])
+    day.advance(4 * Int(length))
+    late += milliseconds
+    if 0 < left[lit] <= 3000 {
+      left[lit] = max(0, left[lit] - milliseconds)
+      if left[lit] == 0 { finished.push(day.readers[lit].ticket.name) }
+    }
+
+    expect [22_400 - day.readers[0].time_read, 22_000 - day.readers[1].time_read] == left
+    expect day.time == 180_000 and names(day.tally()) == finished
+  }
 }

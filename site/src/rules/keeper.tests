@@ -24,16 +24,16 @@ pub fn relay_to(edit day: Day, alcove: masonry.Alcove) {
 
 // Keeps the whole beam on one alcove for some milliseconds, or until the day is over.
 pub fn tend(edit day: Day, alcove: Int, milliseconds: Int) {
-  end = day.time + milliseconds
-  while day.time < end and not day.is_over() {
+  end = day.age() + milliseconds
+  while day.age() < end and not day.is_over() {
     relay_to(edit day, copy day.vault.alcoves[alcove])
-    day.advance(min(1000, end - day.time))
+    day.advance(min(1000, end - day.age()))
   }
 }
 
 pub fn wait_for_dusk(edit day: Day) {
   for edit glass in day.glasses { glass.stow() }
-  day.advance(sun.dusk)
+  while not day.is_over() { day.advance(sun.dusk) }
 }
 
 // Vault 1's Monday, on which Quill finishes and Wim gets to 222 of 224 pages, and half of the next.
@@ -42,5 +42,15 @@ pub fn short_monday() -> Day {
   tend(edit day, 0, 22_250)
   tend(edit day, 1, 22_000)
   wait_for_dusk(edit day)
+  day
+}
+
+// Vault 1's Monday at 6 pm, when Wim and Quill have read for these many milliseconds.
+pub fn six_pm(wim: Int, quill: Int = 0) -> Day {
+  var day = Day(1)
+  tend(edit day, 0, wim)
+  tend(edit day, 1, quill)
+  for edit glass in day.glasses { glass.stow() }
+  day.advance(sun.dusk)
   day
 }

@@ -10,6 +10,9 @@ pub const page_time = 100
 // The walk between a door and a seat.
 pub const walk_time = 9000
 
+// Whoever is seated at 6 pm with no more than this many pages to go may read on.
+pub const last_pages = 30
+
 pub data Book { title: Text, pages: u16 } where pages > 0
 
 pub fn Book.reading_time(self) -> Int { Int(@pages) * page_time }
@@ -30,6 +33,7 @@ pub type Reader {
   pub readonly ticket: Ticket,
   pub readonly visit: Visit,
   pub readonly time_read: Int,
+  pub readonly overtime: Int = 0,  // How long they've stayed at their book since 6 pm.
 }
   claim 0 <= @time_read <= @ticket.book.reading_time()
   // A book counts as finished just when its last page has been read.
@@ -58,6 +62,8 @@ pub fn Reader.has_finished(self) -> Bool { @visit is :finished(_) }
 pub fn Reader.finished_at(self) -> Time? {
   if @visit is :finished(at) { at } else { none }
 }
+
+pub fn Reader.is_on_last_pages(self) -> Bool { @visit == :seated and @pages_left() <= last_pages }
 
 pub fn Reader.holds(self, alcove: Int) -> Bool {
   @ticket.alcove.id == alcove and @visit is :arriving(_) | :seated
@@ -95,6 +101,13 @@ pub fn Reader.after(self, elapsed: Size, now: Time, light: Int, is_alcove_free: 
     }
     else => self
   }
+}
+
+// The reader at `overtime` past 6 pm, after `elapsed` more milliseconds with `light` on their
+// globe.
+pub fn Reader.after_hours(self, elapsed: Size, overtime: Int, light: Int) -> Reader {
+  if not @is_on_last_pages() { return self }
+  Reader { ..@after(elapsed, sun.dusk, light, false), overtime }
 }
 
 // A reader who is on their feet. `facing` is 1 for right and -1 for left.
