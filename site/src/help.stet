@@ -43,6 +43,10 @@ pub view Help() {
           "The sun moves and the glass slips, so beams wander. Readers keep their place in the dark, and wait for you until dusk."
         </li>
         <li>
+          <b>"Closing time. "</b>
+          "At 6 pm, a seated reader gets time for the last 30 pages. Keep them lit, and dusk waits up to three seconds."
+        </li>
+        <li>
           <b>"Clouds. "</b>
           "From Tuesday, some hours are cloudy, and the sun gives half. They're marked on the day's bar."
         </li>

@@ -94,6 +94,15 @@ pub fn play_dark_day(tab: BrowserTab) {
   wait(184s)
 }
 
+// Hangs a pane and a mirror in the evening's sunbeam, and lights Wim's alcove and maybe Quill's.
+pub fn light_at_evening(tab: BrowserTab, is_quill_lit: Bool = false) {
+  drag(tab, point(268.0, 766.0), point(455.0, 262.0))
+  drag(tab, position(tab, ".handle circle"), wims_globe)
+  if not is_quill_lit { return }
+  drag(tab, first_pane, point(479.0, 185.0))
+  drag(tab, position(tab, ":nth-child(2 of .handle) circle"), quills_globe)
+}
+
 // Saves a week, as another tab would.
 pub fn save(tab: BrowserTab, week: SavedWeek) {
   tab.store(:local, "weeks", "[{json.encode(week)}]")

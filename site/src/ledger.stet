@@ -11,7 +11,7 @@ pub view Ledger() {
   <Hour/>
   <p class="advice">
     if game.phase != :dawn {
-      {advice.by_day(game.legs, game.all_desks)}
+      {advice.at_closing(game.day.stragglers()) else advice.by_day(game.legs, game.all_desks)}
     } else if game.today == :monday {
       "One sunbeam, Monday to Friday. Finish all {reader_count} books as soon as you can."
     } else {

@@ -5,6 +5,7 @@ import ./geometry { Vector, point }
 import ./glassware { Glass }
 import ./grips
 import ./optics { Leg }
+import ./reading { Reader }
 
 // A pane that hangs here is in the dawn's sunbeam, above the first mirror.
 const under_the_shaft = point(522.0, 185.0)
@@ -82,6 +83,15 @@ pub fn by_day(legs: [Leg], desks: [Desk]) -> Text {
   }
 
   "Nobody is waiting. Watch for beams that slip."
+}
+
+// Returns none unless dusk is waiting for somebody.
+pub fn at_closing(stragglers: [Reader]) -> Text? {
+  match stragglers {
+    [] => none
+    [reader] => "Closing time. {reader.ticket.name} is on the last pages."
+    else => "Closing time. {stragglers.size} readers are on their last pages."
+  }
 }
 
 // Whether most of the sun's light lands without having touched any glass.
