@@ -106,6 +106,9 @@ test "a lit reader who is far from the end stops at 6 pm" {
   set_time_limit(5m)
   tab = open_at_six(214, quill: 100)
   expect tab.texts(css(".advice")) == [waiting_for_wim]
+  expect tab.texts(css(".light-level"))
+    == ["Reading by 30 candles"] + List<Text>.filled(5, "Stopped for the day")
+  expect tab.count(css(".nook.is-reading")) == 1 and tab.count(css(".nook .pages")) == 6
   expect_dusk_in(tab, 1s)
   expect tab.is_visible("1 of 18 books finished") and tab.is_visible("Candle stub · 324 pages read")
   expect tab.texts(css(".books td"))[3..] == ["Small Volcanoes", "100 of 220", "Not yet"]

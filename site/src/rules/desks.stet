@@ -3,9 +3,17 @@ import ./daylight { Day }
 import ./masonry { Alcove }
 import ./optics { Leg, candle, light_on }
 import ./reading { Reader }
+import ./sun
 
-pub type Status = vacant | arriving | dark | dim | reading
-pub data Desk { key id: Int, alcove: Alcove, reader: Reader?, light: Int }
+pub type Status = vacant | arriving | dark | dim | reading | stopped
+
+pub data Desk {
+  key id: Int,
+  alcove: Alcove,
+  reader: Reader?,
+  light: Int,
+  is_after_hours: Bool = false,
+}
 
 pub fn survey(day: Day, legs: [Leg]) -> List<Desk> {
   claim result.size == day.vault.alcoves.size
@@ -13,6 +21,7 @@ pub fn survey(day: Day, legs: [Leg]) -> List<Desk> {
     identical(result[i].alcove, alcove) and result[i].light == light_on(legs, alcove.id)
   }
 
+  claim every desk in result { desk.is_after_hours == (day.time == 180_000) }
   claim every desk in result {
     if desk.reader is some(reader) {
       reader.ticket.alcove.id == desk.alcove.id and reader.visit is :arriving(_) | :seated
@@ -34,6 +43,7 @@ pub fn survey(day: Day, legs: [Leg]) -> List<Desk> {
       alcove,
       reader: day.reader_in(alcove.id),
       light: light_on(legs, alcove.id),
+      is_after_hours: day.time == sun.dusk,
     }
   })
 }
@@ -47,10 +57,14 @@ pub fn Desk.candles(self) -> Int {
 pub fn Desk.status(self) -> Status {
   // The whole candles that are shown never disagree with whether someone can read.
   claim (result == :reading)
-    == (@reader is some(reader) and reader.visit == :seated and @candles() >= reader.ticket.candles)
+    == (@reader is some(reader)
+      and reader.visit == :seated
+      and @candles() >= reader.ticket.candles
+      and (not @is_after_hours or reader.pages_left() <= 30))
 
   reader = @reader else return :vacant
   if reader.visit != :seated { return :arriving }
+  if @is_after_hours and not reader.is_on_last_pages() { return :stopped }
   if reader.can_read_by(@light) { return :reading }
   if @candles() == 0 { :dark } else { :dim }
 }
@@ -73,6 +87,7 @@ pub fn Desk.caption(self) -> Text {
     :dark => "Needs {needed} candles"
     :dim => "Only {@candles()} of {needed} candles"
     :reading => "Reading by {@candles()} candles"
+    :stopped => "Stopped for the day"
   }
 }
 

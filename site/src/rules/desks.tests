@@ -1,3 +1,4 @@
+import ./keeper { six_pm, tend }
 import ./reading { Book, Ticket }
 
 // A desk with `light` on its globe, whose reader, if it has one, needs 10 candles.
@@ -58,3 +59,15 @@ expect captions("seated") == [
 
 expect ["nobody", "arriving", "seated"].map(visit => desk_with(visit, 199).figures())
   == ["1 candle", "1/10", "1/10"]
+
+test "at closing time, a seated reader who is far from the end has stopped, whatever their light" {
+  desk = Desk { ..desk_with("seated", each(0, 199, 1099)), is_after_hours: true }
+  expect desk.caption() == "Stopped for the day" and not desk.is_glowing()
+}
+
+test "at closing time, a reader on the last pages is shown to need light, and then to have it" {
+  var day = six_pm(19_400)
+  expect survey(day, day.legs())[0].caption() == "Needs 15 candles"
+  tend(edit day, 0, 100)
+  expect survey(day, day.legs())[0].caption() == "Reading by 60 candles"
+}

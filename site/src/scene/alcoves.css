@@ -25,7 +25,7 @@ text { fill: var(--ink); text-anchor: middle; }
 
 .words { font-size: 15px; }
 .figures { display: none; font-size: 28px; }
-.is-arriving text { fill: var(--faint-ink); }
+:is(.is-arriving, .is-stopped) text { fill: var(--faint-ink); }
 .plaque.is-dim text { fill: var(--ember); }
 .plaque.is-reading text { fill: var(--sunlight); }
 .plaque.glowing text { fill: var(--unused-light); }

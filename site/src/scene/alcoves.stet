@@ -18,7 +18,7 @@ pub view Nook(desk: Desk) {
     <g transform="{paths.moved_to(alcove.seat())} scale({-alcove.inward()} 1)">
       <path class="wood" d="M-17-46V-2M-17-11H9V-2M38-30V-3M28-3h20M22-29l34-9"/>
       <path class="stand" d="M82-28V-3M71-3h22M67-31q15 9 30 0"/>
-      if desk.status() is :dark | :dim | :reading {
+      if desk.status() is :dark | :dim | :reading | :stopped {
         <g transform="translate(38 -36) rotate(-15)">
           <path class="pages" d="M0 0h-17v-5q9-5 17 1q8-6 17-1v5z"/>
           <path class="leaf" d="M0-2q8-7 16-3"/>
