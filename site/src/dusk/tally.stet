@@ -23,9 +23,16 @@ table rank(has_everyone_finished: Bool, books: Size) -> Str {
 pub view Tally(evening: Evening) {
   live pages = game.day.pages_read() - game.week.morning().pages_read()
   live title = rank(game.day.has_everyone_finished(), game.tally.size)
+  live has_week_ended = evening.week.is_over()
 
+  // A week's result comes before the day's, and takes the focus.
+  if @has_week_ended { <WeekSoFar week={evening.week} today={game.today}/> }
   <div>
-    <h2 tabindex="-1" autofocus>{game.count}</h2>
+    if @has_week_ended {
+      <h3>{game.count}</h3>
+    } else {
+      <h2 tabindex="-1" autofocus>{game.count}</h2>
+    }
     <p class="rank">"{@title} · {@pages.with_noun("page", "pages")} read"</p>
     <Shelf tally={game.tally} reader_count={game.day.readers.size}/>
   </div>
@@ -34,7 +41,7 @@ pub view Tally(evening: Evening) {
       "This day wasn't kept, because another tab had already played it or started the week over."
     </p>
   }
-  <WeekSoFar week={evening.week} today={game.today}/>
+  if not @has_week_ended { <WeekSoFar week={evening.week} today={game.today}/> }
   <Shares/>
   <div class="choices">
     <button class.primary={game.next_weekday != :monday} on.click={game.go_to_morning()}>

@@ -5,14 +5,12 @@ import ../rules/weekdays { Weekday }
 import ../rules/weeks { Week }
 
 pub view WeekSoFar(week: Week, today: Weekday) {
-  <section class="week" class.ended={week.is_over()}>
-    <h3>
-      if week.outcome() is some(outcome) {
-        {outcomes.headline(outcome)}
-      } else {
-        "{today.label} · {week.books()} of {reader_count} this week"
-      }
-    </h3>
+  <section class="week">
+    if week.outcome() is some(outcome) {
+      <h2 tabindex="-1" autofocus>{outcomes.headline(outcome)}</h2>
+    } else {
+      <h3>"{today.label} · {week.books()} of {reader_count} this week"</h3>
+    }
     <dl>
       for weekday in Weekday.all {
         <div>

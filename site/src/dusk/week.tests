@@ -1,7 +1,7 @@
 import test_tabs { BrowserTab, css, wait }
 import ../helpers {
-  after_short_monday, begin_with_wims_alcove, card, load, one_book_to_go, open_saved, play_dark_day,
-  save,
+  after_short_monday, begin_with_wims_alcove, card, drag, first_mirror, light_at_evening, load,
+  one_book_to_go, rack, open_saved, play_dark_day, save,
 }
 import ../rules/weeks { SavedWeek }
 
@@ -69,4 +69,52 @@ test "at a week's end, the button doesn't undo a week that another tab has begun
   expect tab.is_visible("1 of 36 books this week") and not tab.is_visible("Play again")
   tab.click("On to Tuesday")
   expect tab.is_visible("Tuesday · 1 of 36 this week")
+}
+
+// Friday's dawn, when Oren is the last reader, and has read this many of 204 pages.
+fn open_last_friday(pages: Int) -> BrowserTab {
+  var friday = SavedWeek { ..one_book_to_go(), days_played: 4 }
+  friday.bookmarks[30] = :unfinished(100 * pages)
+  open_saved(friday)
+}
+
+fn expect_first_and_largest(tab: BrowserTab, result: Str, count: Str) {
+  expect tab.texts(css(".ledger :is(h2, h3)"))[..2] == [result, count]
+  expect tab.is_focused(css("h2", text: result))
+  for (width, height) in [(1366, 800), (390, 800)] {
+    tab.resize(width, height)
+    headline = tab.bounding_box(css("h2", text: result))
+    expect headline.y == tab.bounding_box(css(".ledger")).y
+    expect headline.y + headline.height <= tab.bounding_box(css("h3", text: count)).y < F64(height)
+    expect not tab.overflows_horizontally(css("html"))
+
+    // A test can't ask for a font's size. The result has one or two lines, each 40 pixels high.
+    expect [40.0, 81.0].has(headline.height.round())
+    expect tab.bounding_boxes(css(".ledger :is(h3, .rank, dd)")).all(box => box.height < 30.0)
+  }
+}
+
+test "the 36th book can be finished at Friday's closing time, and the result is first and largest" {
+  set_time_limit(5m)
+  tab = open_last_friday(182)
+  drag(tab, first_mirror, rack)
+  tab.click("Begin")
+  wait(179s)
+  tab.set_frame_rate(10)
+  light_at_evening(tab)
+  wait(1s)
+  expect card(tab, 0)[2] == "192 of 204 pages"
+  wait(1100ms)
+  expect tab.is_visible("Closing time. Oren is on the last pages.")
+  wait(100ms)
+  expect tab.is_visible("A second sun · 22 pages read")
+  expect tab.is_visible("Best week: Friday 6:00 pm") and by_day(tab) == ["15", "15", "5", "0", "1"]
+  expect_first_and_largest(tab, "All 36 books, by Friday 6:00 pm", "1 of 1 book finished")
+}
+
+test "the result of a week that fell short is first and largest too" {
+  set_time_limit(5m)
+  tab = open_last_friday(0)
+  play_dark_day(tab)
+  expect_first_and_largest(tab, "35 of 36 books this week", "0 of 1 book finished")
 }
