@@ -156,25 +156,34 @@ pub fn toggle_pause() {
 }
 
 fn pass_time(milliseconds: Size) {
-  proved require @day.weather.is_steady(@day.time, milliseconds)
+  proved require @day.is_one_step(milliseconds)
   claim daylight.keeps_progress(@day.readers, old @day.readers)
+  claim @day.age() == min(old @day.age() + milliseconds, 183_000)
 
   (start, shining) = (@day.time, @legs)
   @day.advance(milliseconds)
   @exposure.record(shining, start, @day.time)
 }
 
-fn step(milliseconds: Size) {
-  already_finished = @tally.size
+fn pass_frame(milliseconds: Size) {
+  // All of a frame counts, so that cutting it doesn't make dusk later.
+  claim @day.is_over() or @day.age() == old @day.age() + milliseconds
 
   // A frame is cut at a cloud's edge, so that nobody reads into the cloud by the clear sun's light.
   // It's cut at 6 pm too, so that the rest of it counts toward closing time.
   var left = milliseconds
   while left > 0 and not @day.is_over() {
+    invariant @day.is_over() or @day.age() + left == old @day.age() + milliseconds
+
     steady = @day.steady_for(left)
     pass_time(steady)
     left -= steady
   }
+}
+
+fn step(milliseconds: Size) {
+  already_finished = @tally.size
+  pass_frame(milliseconds)
 
   for place, reader in @tally {
     if place < already_finished { continue }

@@ -9,7 +9,7 @@ import ./sun { Time }
 import ./weather { Weather }
 
 // At closing time the clock stays at 6 pm, and dusk waits for up to this many milliseconds.
-pub const longest_overtime = 3000
+const longest_overtime = 3000
 type Overtime = Int where 0 <= it <= longest_overtime
 
 // Other files may rearrange the glass, but only `advance` changes the time or a reader.
@@ -31,6 +31,21 @@ pub type Day {
   // An alcove has one reader at a time, so the light on a globe is never used twice.
   claim every i, reader in @readers { reader.visit == :expected or has_turn_come(@readers, i) }
   claim every method { keeps_progress(@readers, old @readers) }
+  // From 6 pm on, the clock stands still, and so does everyone who isn't on their last pages.
+  claim every method {
+    if old @time == 180_000 {
+      @time == 180_000
+        and @overtime >= old @overtime
+        and others_have_stopped(@readers, old @readers)
+    }
+  }
+
+// Whether nothing has changed for anyone who wasn't seated with 30 pages or fewer to go.
+spec fn others_have_stopped(now: [Reader], was: [Reader]) -> Bool {
+  now.size == was.size and every i, reader in was {
+    (reader.visit == :seated and reader.pages_left() <= 30) or identical(now[i], reader)
+  }
+}
 
 // Whether everyone who's ahead of this reader for their alcove has finished.
 pub spec fn has_turn_come(readers: [Reader], index: Int) -> Bool {
@@ -107,6 +122,9 @@ pub fn Day.is_over(self) -> Bool {
   claim result
     == ((@time == 180_000 and (@overtime == 3000 or not is_anyone_near_the_end))
       or every reader in @readers { reader.pages_left() == 0 })
+
+  // Dusk is never more than three seconds late.
+  claim @age() <= 183_000 and (result or @age() < 183_000)
 
   (@time == sun.dusk and @stragglers().is_empty()) or @has_everyone_finished()
 }
@@ -217,11 +235,17 @@ fn Day.is_next_in_line(self, index: Int) -> Bool {
   @readers[..index].all(earlier => earlier.ticket.alcove.id != alcove or earlier.has_finished())
 }
 
-// How many of the next `milliseconds` can pass in one step, which ends at a cloud's edge or at 6
-// pm.
+// How many of the next `milliseconds` can pass in one step. It ends at a cloud's edge, or at 6 pm.
 pub fn Day.steady_for(self, milliseconds: Size) -> Size {
+  claim result <= milliseconds and (result > 0 or milliseconds == 0)
+  claim @is_one_step(result)
+
   if @time == sun.dusk { return milliseconds }
   @weather.steady_for(@time, min(milliseconds, sun.dusk - @time))
+}
+
+pub spec fn Day.is_one_step(self, milliseconds: Int) -> Bool {
+  @time == 180_000 or (@time + milliseconds <= 180_000 and @weather.is_steady(@time, milliseconds))
 }
 
 // Lets some milliseconds pass, under the light as it is now. A step that begins before 6 pm goes no
@@ -243,6 +267,16 @@ pub fn Day.advance(edit self, milliseconds: Size) {
         == min(was.time_read + @age() - old @age(), was.ticket.book.reading_time())
     } else {
       @readers[i].time_read == was.time_read
+    }
+  }
+
+  // Dusk never comes on a reader who had time for their last pages, so long as they're kept lit.
+  claim every i, was in old @readers {
+    if is_after_hours
+        and can_finish_in_time(was, old @overtime)
+        and light_on(old @legs(), was.ticket.alcove.id) >= was.ticket.candles * candle {
+      @readers[i].visit == :finished(180_000)
+        or (can_finish_in_time(@readers[i], @overtime) and not @is_over())
     }
   }
 
@@ -301,6 +335,16 @@ pub fn Day.advance(edit self, milliseconds: Size) {
 
   (@time, @overtime) = (now, overtime)
   for edit glass in @glasses { glass.slip_for(elapsed) }
+}
+
+spec fn can_finish_in_time(reader: Reader, overtime: Int) -> Bool {
+  reader.visit == :seated
+    and reader.ticket.book.reading_time() - reader.time_read <= 3000 - overtime
+}
+
+// Three seconds are enough for everyone whom dusk waits for at 6 pm.
+pub proof fn last_pages_fit(reader: Reader) {
+  claim if reader.is_on_last_pages() { can_finish_in_time(reader, 0) }
 }
 
 // The readers who have finished their books, each once, from the first to finish.

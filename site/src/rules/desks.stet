@@ -55,7 +55,8 @@ pub fn Desk.candles(self) -> Int {
 }
 
 pub fn Desk.status(self) -> Status {
-  // The whole candles that are shown never disagree with whether someone can read.
+  // The whole candles that are shown never disagree with whether someone can read. After 6 pm,
+  // only those on their last pages can.
   claim (result == :reading)
     == (@reader is some(reader)
       and reader.visit == :seated

@@ -11,7 +11,7 @@ pub const page_time = 100
 pub const walk_time = 9000
 
 // Whoever is seated at 6 pm with no more than this many pages to go may read on.
-pub const last_pages = 30
+const last_pages = 30
 
 pub data Book { title: Text, pages: u16 } where pages > 0
 
@@ -63,7 +63,11 @@ pub fn Reader.finished_at(self) -> Time? {
   if @visit is :finished(at) { at } else { none }
 }
 
-pub fn Reader.is_on_last_pages(self) -> Bool { @visit == :seated and @pages_left() <= last_pages }
+pub fn Reader.is_on_last_pages(self) -> Bool {
+  claim result == (@visit == :seated and Int(@ticket.book.pages) - @pages_read() <= 30)
+
+  @visit == :seated and @pages_left() <= last_pages
+}
 
 pub fn Reader.holds(self, alcove: Int) -> Bool {
   @ticket.alcove.id == alcove and @visit is :arriving(_) | :seated
@@ -103,8 +107,7 @@ pub fn Reader.after(self, elapsed: Size, now: Time, light: Int, is_alcove_free: 
   }
 }
 
-// The reader at `overtime` past 6 pm, after `elapsed` more milliseconds with `light` on their
-// globe.
+// The same at closing time, where the step ends `overtime` milliseconds after 6 pm.
 pub fn Reader.after_hours(self, elapsed: Size, overtime: Int, light: Int) -> Reader {
   if not @is_on_last_pages() { return self }
   Reader { ..@after(elapsed, sun.dusk, light, false), overtime }
