@@ -49,6 +49,7 @@ The page asks before you start a day or a week over, or leave or reload in the m
 - A browser can't lock its storage, so if two tabs reach dusk within a few milliseconds, both may say that their day was kept. Only one is, and it's kept whole.
 - If the browser's storage is full or refused, the page says so, and the week lasts only until its tab is closed or reloaded.
 - Nothing is asked before you leave the dawn's glass, or an unsaved picture at dusk. "On to Tuesday" and "Play again" act at once.
+- Closing time's three seconds are the game's own. A browser that draws under four frames a second slows them, as it does the rest of the day.
 - Crowded glass may lose light, by the limits under "Only spent light vanishes".
 - The vault's text is under 10 screen pixels in a picture that's under 360 wide. Between 600 and about 830, its smallest words are too.
 - The ledger doesn't list finished titles by day. Each is announced for three seconds, shows when a mouse rests on the shelf, and is listed at dusk.
@@ -65,11 +66,13 @@ The proofs hold for any arrangement of glass, for calls that return. Those about
 
 **Any wall or body stops a ray.** It's proved that no ray goes past the distance at which it meets a wall, a globe, a reader, or any hung glass but the one that it starts on, and that it does meet whatever it's said to end on. Working out that distance and the angle of a bounce is floating-point geometry, which is only tested. So are the outlines of the walls, the bodies and the glass, and that no light leaks where a glass lies flush with something.
 
-**The traced rays alone decide who can read.** It's proved that in each step of the day, a reader gains reading time just when they're seated and the rays on their own globe add up to what they need, and that nobody leaves their seat with a book unfinished. The light that's worked out for an alcove is proved to be that same sum whether or not anyone is there, and so is the rounding down to whole candles. It's proved that a globe counts as glowing just when it has a whole candle and nobody is seated. The captions' words are only tested. It's also proved that an alcove has one reader at a time, who is the one that its caption is about, and that the next sets out once they're due and those ahead have finished, and sits down nine seconds later.
+**The traced rays alone decide who can read.** It's proved that in each step of the day, a reader gains reading time just when they're seated and the rays on their own globe add up to what they need (and after 6 pm, they have 30 pages or fewer to go), and that nobody leaves their seat with a book unfinished. The light that's worked out for an alcove is proved to be that same sum whether or not anyone is there, and so is the rounding down to whole candles. It's proved that a globe counts as glowing just when it has a whole candle and nobody is seated. The captions' words are only tested. It's also proved that an alcove has one reader at a time, who is the one that its caption is about, and that the next sets out once they're due and those ahead have finished, and sits down nine seconds later, unless 6 pm has come first.
 
-**Every mirror slips.** It's proved that each step of the day turns every hung mirror and pane at its own rate, and leaves those in the rack alone. That the rate is between 0.03 and 0.07 degrees a second is checked whenever a glass is made.
+**Every mirror slips.** It's proved that each step of the day, closing time included, turns every hung mirror and pane at its own rate, and leaves those in the rack alone. That the rate is between 0.03 and 0.07 degrees a second is checked whenever a glass is made.
 
-**Each finished book counts once.** It's proved that the tally holds each reader who has reached their last page exactly once, that nobody finishes again, and that no two readers in a week have the same book. It's also proved that nobody who has finished comes on a later morning, and that their book stays on the day that it was counted. The ledger's sums, and that no name comes twice, are only tested.
+**Closing time is for the last 30 pages, and lasts three seconds at the most.** It's proved that from 6 pm the clock stands still, and nothing changes for anyone who isn't seated with 30 pages or fewer to go, so they don't read, set out or sit down. Any method that's added to `Day` has to prove the same. It's also proved that the day is over by three seconds after 6 pm, that the part of a frame which runs past 6 pm counts toward them, and that a reader on the last pages who's kept lit finishes before it's over. It's only tested that the page then shows dusk and saves the week, that the picture's light stops at 6 pm, what the ledger says, and that each book is announced once and listed after the day's others.
+
+**Each finished book counts once.** It's proved that the tally holds each reader who has reached their last page exactly once, whether by day or at closing time, that nobody finishes again, and that no two readers in a week have the same book. It's also proved that nobody who has finished comes on a later morning, and that their book stays on the day that it was counted. The ledger's sums, and that no name comes twice, are only tested.
 
 **Pages are never lost in the dark.** It's proved that no step of the day lowers anyone's page count, and any method that's added to `Day` has to prove the same. It's also proved that the pointer and each key's command can only move and turn glass, that pausing and going on leave the day as it was, and that glass can't be rearranged in a pause or at dusk. These last proofs rest on Stet's experimental model of a page, and are about functions in game.stet, hand.stet and keys.stet. That the buttons, events and tasks call the right ones is only tested, as is that the clock stops in a pause and while the help is open. Starting the day over, or going to another vault, drops what has been read since dawn.
 
@@ -77,11 +80,11 @@ The proofs hold for any arrangement of glass, for calls that return. Those about
 
 **A day is kept only from the saved morning.** It's proved that the rule for saving keeps a day just when the saved week leads to the morning that it began from, that otherwise it changes nothing, and that it leaves other vaults' weeks alone. It's also proved that a week comes back from its saved form as it was. Writing that form to the browser, reading it back, and what two real tabs do are only tested.
 
-**The week ends when it should.** It's proved that a day is over just at 6 pm or when all of its readers have finished, that a week has an outcome just when it has 36 books or five days, and that a full week is timed by its last book. Which of two weeks is the better is only tested.
+**The week ends when it should.** It's proved that a day is over just when all of its readers have finished, or it's 6 pm and either nobody is seated with 30 pages or fewer to go or the three seconds have run out. It's also proved that a week has an outcome just when it has 36 books or five days, and that a full week is timed by its last book. Which of two weeks is the better is only tested.
 
 **No button throws away a day or a week until you've said yes.** It's proved, by the same model of a page, that a button starts the day over or opens another vault only after a yes, or after finding that it's dawn or dusk. A saved week is forgotten only after a yes. That covers buttons that are added later, if they go through `game.start_over`, `router.push` or `diary.forget`. It's also proved that the function that resumes the day does nothing while the page is waiting for an answer. It's only tested that a yes acts, that a no loses nothing, that the clock and the keys stop while a question is open, and that the browser asks at Back, Forward or a reload.
 
-The rest is only tested: the sun's course, aiming, where the pointer and the keys put the glass, the tips, the seeding, the best days and weeks, the picture and percentages at dusk, the size and fit of the text at 390 by 800, 844 by 390 and 1366 by 800, and that the page draws what the rules work out. No test listens to the chime, or judges the color of a glow or the shape of a cloud.
+The rest is only tested: the sun's course, aiming, where the pointer and the keys put the glass, the tips, the seeding, the best days and weeks, the place and size of a week's result, the picture and percentages at dusk, the size and fit of the text at 390 by 800, 844 by 390 and 1366 by 800, and that the page draws what the rules work out. No test listens to the chime, or judges the color of a glow or the shape of a cloud.
 
 ## The code
 
