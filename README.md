@@ -56,38 +56,63 @@ The page asks before you start a day or a week over, or leave or reload in the m
 
 ## The rules, and what's proved
 
-The proofs hold for any arrangement of glass, for calls that return. Those about light cover `Day.legs`, the rays that the readers and the page use.
+The proofs hold however the glass is arranged. They share three gaps:
 
-**A split beam never carries more light than it had.** It's proved that every ray is either the sun's, or starts where another struck glass: reflected with all of its light by a mirror, or reflected or let straight through with half of it by a pane. The six globes together get no more than the sun gives at that moment, which in a cloudy hour is half, rounded down. No step of the day runs across a cloud's edge. Light is counted in whole hundredths of a candle, so rounding adds none.
+- They cover the rules, and not the screen. It's only tested that the buttons, keys and clock call the right rules, and that the page shows their answers, in its picture, words and sums.
+- What they say of the pointer, keys, frames, pauses and questions rests on Stet's model of a page, which is experimental.
+- They don't rule out a crash or a hang.
 
-**Clouds keep to their hours.** It's proved that Monday has none, that each later day has one more, and that they're different whole hours between 8 am and 4 pm. That the forecast, the bar and the picture show those hours is only tested.
+### Light
 
-**Only spent light vanishes.** A ray is dropped at a glass once it's under a fifth of a candle, or after 16 bounces, and going through a pane counts as one. It's proved that all the rest of the sun's light lands on something or leaves the picture. Nothing limits how much is dropped, and with all nine glasses in a heap it can be about half. Two glasses that overlap in one line act as if one were just in front of the other, which is only tested.
+**A split beam never carries more light than it had.** It's proved that every ray comes from the sun, or from a ray that struck glass. A mirror reflects all of the light, and a pane reflects half and lets half through. The six globes together never get more than the sun gives.
 
-**Any wall or body stops a ray.** It's proved that no ray goes past the distance at which it meets a wall, a globe, a reader, or any hung glass but the one that it starts on, and that it does meet whatever it's said to end on. Working out that distance and the angle of a bounce is floating-point geometry, which is only tested. So are the outlines of the walls, the bodies and the glass, and that no light leaks where a glass lies flush with something.
+**Clouds keep to their hours.** It's proved that Monday has no cloudy hour, that each later day has one more, and that they're different whole hours between 8 am and 4 pm. For the whole of such an hour the sun gives half, rounded down.
 
-**The traced rays alone decide who can read.** It's proved that in each step of the day, a reader gains reading time just when they're seated and the rays on their own globe add up to what they need (and after 6 pm, they have 30 pages or fewer to go), and that nobody leaves their seat with a book unfinished. The light that's worked out for an alcove is proved to be that same sum whether or not anyone is there, and so is the rounding down to whole candles. It's proved that a globe counts as glowing just when it has a whole candle and nobody is seated. The captions' words are only tested. It's also proved that an alcove has one reader at a time, who is the one that its caption is about, and that the next sets out once they're due and those ahead have finished, and sits down nine seconds later, unless 6 pm has come first.
+**Only spent light vanishes.** A ray is dropped at a glass if it's under a fifth of a candle, or has already met glass 16 times. It's proved that all other light lands on something or leaves the picture. Nothing limits how much is dropped, and a heap of all nine glasses can swallow the whole beam.
 
-**Every mirror slips.** It's proved that each step of the day, closing time included, turns every hung mirror and pane at its own rate, and leaves those in the rack alone. That the rate is between 0.03 and 0.07 degrees a second is checked whenever a glass is made.
+**Any wall or body stops a ray.** It's proved that a ray ends at the first wall, globe, reader or glass that it meets. The geometry is only tested: the outlines of those things, where a ray meets one, the angle of a bounce, and glass that overlaps or lies flush with something.
 
-**Closing time is for the last 30 pages, and lasts three seconds at the most.** It's proved that from 6 pm the clock stands still, and nothing changes for anyone who isn't seated with 30 pages or fewer to go, so they don't read, set out or sit down. Any method that's added to `Day` has to prove the same. It's also proved that the day is over by three seconds after 6 pm, that the part of a frame which runs past 6 pm counts toward them, and that a reader on the last pages who's kept lit finishes before it's over. It's only tested that the page then shows dusk and saves the week, that the picture's light stops at 6 pm, what the ledger says, and that each book is announced once and listed after the day's others.
+**Every mirror slips.** It's proved that while the day runs, closing time included, every hung mirror and pane turns at its own rate, and those in the rack don't. That the rate is between 0.03 and 0.07 degrees a second is checked whenever a glass is made.
 
-**Each finished book counts once.** It's proved that the tally holds each reader who has reached their last page exactly once, whether by day or at closing time, that nobody finishes again, and that no two readers in a week have the same book. It's also proved that nobody who has finished comes on a later morning, and that their book stays on the day that it was counted. The ledger's sums, and that no name comes twice, are only tested.
+### Reading
 
-**Pages are never lost in the dark.** It's proved that no step of the day lowers anyone's page count, and any method that's added to `Day` has to prove the same. It's also proved that the pointer and each key's command can only move and turn glass, that pausing and going on leave the day as it was, and that glass can't be rearranged in a pause or at dusk. These last proofs rest on Stet's experimental model of a page, and are about functions in game.stet, hand.stet and keys.stet. That the buttons, events and tasks call the right ones is only tested, as is that the clock stops in a pause and while the help is open. Starting the day over, or going to another vault, drops what has been read since dawn.
+**The traced rays alone decide who can read.** It's proved that until 6 pm, a reader reads just when they're seated and the rays on their own globe add up to what they need. A globe's candles are that same sum, rounded down, whether or not anyone is there. With nobody seated, it glows just when it has a whole candle.
 
-**Nobody loses or gains a page overnight.** It's proved that dusk marks the place of each of the day's readers and moves no other bookmark, and that a morning brings each alcove's first three unfinished readers, with the same book and need and just what they'd read. That the day which is closed has that week's books, with no page lost, is checked at every dusk. Who is seated at dawn is only tested.
+**Readers take turns.** It's proved that an alcove has one reader at a time, and that nobody leaves with a book unfinished. The next sets out once they're due and those ahead have finished, and sits down nine seconds later, unless 6 pm comes first.
 
-**A day is kept only from the saved morning.** It's proved that the rule for saving keeps a day just when the saved week leads to the morning that it began from, that otherwise it changes nothing, and that it leaves other vaults' weeks alone. It's also proved that a week comes back from its saved form as it was. Writing that form to the browser, reading it back, and what two real tabs do are only tested.
+**Pages are never lost in the dark.** It's proved that nobody's page count falls during a day, and that no drag or key changes it. Pausing leaves the day as it was, and glass can't be moved in a pause or at dusk. That the clock stops in a pause, and while the help is open, is only tested. Starting the day over, reloading or going to another vault does drop what has been read since dawn.
 
-**The week ends when it should.** It's proved that a day is over just when all of its readers have finished, or it's 6 pm and either nobody is seated with 30 pages or fewer to go or the three seconds have run out. It's also proved that a week has an outcome just when it has 36 books or five days, and that a full week is timed by its last book. Which of two weeks is the better is only tested.
+**Each finished book counts once.** It's proved that a day's tally has each reader who reached their last page exactly once, closing time included, and that no two readers in a week have the same book. Nobody who has finished comes back, and their book stays on the day that it was counted. Adding up the week's books is only tested.
 
-**No button throws away a day or a week until you've said yes.** It's proved, by the same model of a page, that a button starts the day over or opens another vault only after a yes, or after finding that it's dawn or dusk. A saved week is forgotten only after a yes. That covers buttons that are added later, if they go through `game.start_over`, `router.push` or `diary.forget`. It's also proved that the function that resumes the day does nothing while the page is waiting for an answer. It's only tested that a yes acts, that a no loses nothing, that the clock and the keys stop while a question is open, and that the browser asks at Back, Forward or a reload.
+**Closing time is for the last 30 pages, and lasts three seconds at the most.** It's proved that from 6 pm the clock stands still, and only those who are seated with 30 pages or fewer to go can read. Nobody sets out or sits down. Whoever may read on, and is kept lit from 6 pm, finishes before dusk. The three seconds are the game's own, so a very slow browser stretches them.
 
-The rest is only tested: the sun's course, aiming, where the pointer and the keys put the glass, the tips, the seeding, the best days and weeks, the place and size of a week's result, the picture and percentages at dusk, the size and fit of the text at 390 by 800, 844 by 390 and 1366 by 800, and that the page draws what the rules work out. No test listens to the chime, or judges the color of a glow or the shape of a cloud.
+### Days and weeks
+
+**A day and a week end when they should.** It's proved that a day ends just when all of its readers have finished, or at 6 pm once there's nobody to wait for or the three seconds are up. A week ends just when its count reaches 36 books or five days, and a full week is timed by its last book.
+
+**Nobody loses or gains a page overnight.** It's proved that dusk marks the place of each of the day's readers, and moves nobody else's. The next morning brings each alcove's first three unfinished readers, with the same book and need, and just what they'd read. This depends on the week being saved and found again, which is the next rule.
+
+**A day is kept only if it began from the saved morning.** It's proved that dusk saves a day just when it began from the week that's found for its vault, and otherwise saves nothing. Other vaults' weeks are left alone, and a week loses nothing by being put in its saved form. Finding the right week to go on from is only tested. So are writing to the browser, reading it back, and what two real tabs do.
+
+**No button throws away a day or a week until you've said yes.** It's proved that in the middle of a day, a button starts it over or opens another vault only after a yes, and that "Start the week over" always needs one. The day can't be resumed while that question is open. It's only tested that a yes acts, that a no loses nothing, that the clock and the keys stop for the question, and that the browser asks at Back, Forward or a reload.
+
+### The rest
+
+These are only tested:
+
+- The sun's course, aiming, where the pointer and the keys put the glass, and the tips.
+- What a vault's number gives, that no name comes twice, and who is seated at dawn.
+- The best days and weeks, and which of two weeks is the better.
+- That each book is announced once, and the order in which books are listed.
+- The picture and percentages at dusk, and that their light stops at 6 pm.
+- The place and size of a week's result, and the fit of the text at 390 by 800, 844 by 390 and 1366 by 800.
+
+No test listens to the chime, or judges the color of a glow or the shape of a cloud.
 
 ## The code
 
 In site/src, rules/ has the plain types and functions, with the claims. Start at daylight.stet, and then optics.stet, weeks.stet and diary.stet. game.stet holds the day and its clock, saved_weeks.stet and records.stet what the browser keeps, and hand.stet and keys.stet take the input. scene/ draws the day, and dusk/ its end.
+
+A method that's added to `Day` has to prove that it loses no page, and that after 6 pm it changes nothing for anyone who isn't on their last pages. A new button has to ask first if it goes through `game.start_over`, `router.push` or `diary.forget`, but the claims don't cover one that goes around them. Every dusk checks that the day has its week's books, with no page lost.
 
 The page uses Stet's look, icons, dialog, toasts, shortcuts and data_table. It leaves out tooltips, since everything that has to be read in play is written beside its globe, where it works by touch too. The week's five figures at dusk are a plain list, and not a data_table.
