@@ -81,6 +81,38 @@ test "of two tabs that play Monday, the first to reach dusk counts" {
   }
 }
 
+const wont_be_kept = "This day won't be kept: the saved week has changed since its dawn."
+
+test "another tab's dusk brings a dawn up to date, and warns a day that has begun" {
+  set_time_limit(5m)
+  (first, waiting, begun) = (open_vault(), open_vault(), open_vault())
+  for tab in [first, waiting] { tab.press("5") }
+  finish_two_books(begun)
+  begun.click("Pause")
+  wait(3s)
+  screens = [first, waiting, begun].map(tab => tab.screen())
+  cards = begun.texts(css(".desks li"))
+
+  play_dark_day(open_vault("/?vault=2"))
+  expect [first, waiting, begun].map(tab => tab.screen()) == screens
+  expect first.count(css(".hung")) == 2 and waiting.count(css(".hung")) == 2
+
+  first.press("x")
+  play_dark_day(first)
+  expect waiting.is_visible("Tuesday · 0 of 36 this week") and waiting.is_visible("Begin")
+  expect waiting.count(css(".hung")) == 1 and position(waiting, ".hung") == first_mirror
+  expect begun.is_visible("Monday · 2 of 36 this week") and begun.texts(css(".desks li")) == cards
+  expect begun.texts(css(".alert")) == [wont_be_kept]
+
+  begun.click("Resume")
+  expect begun.texts(css(".alert")) == [wont_be_kept]
+  wait(160s)
+  expect begun.texts(css(".alert"))
+    == ["This day wasn't kept: the saved week had changed since its dawn."]
+  expect begun.is_visible("2 of 18 books finished")
+  expect begun.texts(css(".vaults small")) == ["Best: 0 books"]
+}
+
 test "a tab that hasn't yet heard of another's dusk doesn't save over it" {
   set_time_limit(3m)
   tab = open_vault()
