@@ -35,6 +35,7 @@ pub var exposure = Exposure()
 var is_asking = false
 
 tested claim if @is_asking { @phase != :running }
+tested claim if @phase == :dawn { @week.saved() == saved_weeks.upcoming(vaults.number).saved() }
 
 pub live today = @week.today()
 pub live vault = @day.vault

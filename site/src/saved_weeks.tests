@@ -1,7 +1,7 @@
 import test_tabs { BrowserTab, css, wait }
 import ./helpers {
   after_short_monday, card, dawn_beam, drag, finish_two_books, first_mirror, open_saved, open_vault,
-  play_dark_day, play_short_monday, position, queue, wims_globe,
+  one_book_to_go, play_dark_day, play_short_monday, position, queue, wims_globe,
 }
 
 with test_tabs
@@ -111,6 +111,67 @@ test "another tab's dusk brings a dawn up to date, and warns a day that has begu
     == ["This day wasn't kept: the saved week had changed since its dawn."]
   expect begun.is_visible("2 of 18 books finished")
   expect begun.texts(css(".vaults small")) == ["Best: 0 books"]
+}
+
+type Elsewhere = nothing | other_vault | tuesday | thursday | ended | unreadable
+
+// What's in the browser, and the morning that a reload would then show.
+table stored_text(elsewhere: Elsewhere) -> Text {
+  :nothing     => "[]"
+  :other_vault => json.encode([Week(2).saved()])
+  :tuesday     => json.encode([after_short_monday()])
+  :thursday    => json.encode([Week(2).saved(), one_book_to_go()])
+  :ended       => json.encode([SavedWeek { ..one_book_to_go(), days_played: 5 }])
+  :unreadable  => "moths"
+}
+
+table morning_after(elsewhere: Elsewhere) -> Str {
+  :tuesday  => "Tuesday · 1 of 36 this week"
+  :thursday => "Thursday · 35 of 36 this week"
+  else      => "Monday · 0 of 36 this week"
+}
+
+type Step = save(Elsewhere) | save_while_frozen(Elsewhere) | hang_pane | begin | start_day_over
+type Steps = List<Step> where it.size <= 10
+
+test "whatever is saved meanwhile, a dawn is the saved one, and a day that can't be kept says so" (
+  steps: Steps,
+) {
+  set_time_limit(3m)
+  tab = open_vault()
+  var due: Text = morning_after(:nothing), shown = due, has_begun = false, has_pane = false
+  for step in steps {
+    match step {
+      :save(elsewhere) => {
+        tab.store(:local, "weeks", stored_text(elsewhere))
+        due = morning_after(elsewhere)
+      }
+      :save_while_frozen(elsewhere) => {
+        tab.hide()
+        tab.store(:local, "weeks", stored_text(elsewhere), is_heard: false)
+        tab.show()
+        due = morning_after(elsewhere)
+      }
+      :hang_pane => if not has_begun {
+        tab.press("5")
+        has_pane = true
+      }
+      :begin => {
+        tab.press("p")
+        has_begun = true
+      }
+      :start_day_over => if has_begun {
+        if tab.is_visible("Pause") { tab.click("Pause") }
+        for label in ["Start the day over", "Start over"] { tab.click(label) }
+        (has_begun, has_pane) = (false, false)
+      }
+    }
+
+    if not has_begun and shown != due { (shown, has_pane) = (due, false) }
+    expect tab.texts(css(".week-count")) == [shown] and tab.is_visible("Begin") != has_begun
+    expect tab.count(css(".pane.hung")) == if has_pane { 1 } else { 0 }
+    expect tab.is_visible(wont_be_kept) == (shown != due)
+  }
 }
 
 test "a tab that hasn't yet heard of another's dusk doesn't save over it" {
