@@ -4,7 +4,7 @@ A game in HTML and SVG. You tend the mirrors in a buried library with one shaft 
 
     stet run --watch    # serves it at http://127.0.0.1:8080
     stet prove
-    stet test           # needs Chromium
+    stet test --scripts # needs Chromium
 
 It's written in Stet, and needs Node 22.15 or later. Stet's pages are experimental, and this one has been tried only in Chromium.
 
@@ -41,7 +41,7 @@ The page asks before you start a day or a week over, or leave or reload in the m
 
 **Saving.** The browser saves each vault's week at every dusk. Reloading, coming back or starting the day over gives the morning of the first day that hasn't reached dusk, or a new Monday if the week has ended or can't be read.
 
-**Two tabs.** A day is kept only if the saved week still leads to the morning that it began from. So of two tabs that play the same day, the first to reach dusk counts. The other says that its day wasn't kept, and that day counts toward neither best. The button at dusk always goes on from the saved week, so if another tab has begun a new one, "Play again" becomes "On to Tuesday".
+**Two tabs, and Back.** A page at dawn always shows the saved week's morning, even if Back or Forward brought it up, or another tab changed the week. The glass stays as it was set out unless that vault's week has changed. A day is kept only if the saved week still leads to the morning that it began from, so of two tabs that play the same day, the first to reach dusk counts. The other isn't interrupted, but says at once, across the sky, that its day won't be kept. It says so at dusk too, and that day counts toward neither best. The button at dusk always goes on from the saved week, so if another tab has begun a new one, "Play again" becomes "On to Tuesday".
 
 ## Limits
 
@@ -92,7 +92,7 @@ The proofs hold however the glass is arranged. They share three gaps:
 
 **Nobody loses or gains a page overnight.** It's proved that dusk marks the place of each of the day's readers, and moves nobody else's. The next morning brings each alcove's first three unfinished readers, with the same book and need, and just what they'd read. This depends on the week being saved and found again, which is the next rule.
 
-**A day is kept only if it began from the saved morning.** It's proved that dusk saves a day just when it began from the week that's found for its vault, and otherwise saves nothing. Other vaults' weeks are left alone, and a week loses nothing by being put in its saved form. Finding the right week to go on from is only tested. So are writing to the browser, reading it back, and what two real tabs do.
+**A day is kept only if it began from the saved morning.** It's proved that dusk saves a day just when it began from the week that's found for its vault, and otherwise saves nothing. Other vaults' weeks are left alone, and a week loses nothing by being put in its saved form. Finding the right week to go on from is only tested. So are writing to the browser, reading it back, what two real tabs do, that a dawn follows the saved week, and that a day which can't be kept says so.
 
 **No button throws away a day or a week until you've said yes.** It's proved that in the middle of a day, a button starts it over or opens another vault only after a yes, and that "Start the week over" always needs one. The day can't be resumed while that question is open. It's only tested that a yes acts, that a no loses nothing, that the clock and the keys stop for the question, and that the browser asks at Back, Forward or a reload.
 
@@ -111,7 +111,7 @@ No test listens to the chime, or judges the color of a glow or the shape of a cl
 
 ## The code
 
-In site/src, rules/ has the plain types and functions, with the claims. Start at daylight.stet, and then optics.stet, weeks.stet and diary.stet. game.stet holds the day and its clock, saved_weeks.stet and records.stet what the browser keeps, and hand.stet and keys.stet take the input. scene/ draws the day, and dusk/ its end.
+In site/src, rules/ has the plain types and functions, with the claims. Start at daylight.stet, and then optics.stet, weeks.stet and diary.stet. game.stet holds the day and its clock, saved_weeks.stet and records.stet what the browser keeps, and hand.stet and keys.stet take the input. scene/ draws the day, and dusk/ its end. The scripts in test/ drive a real Chromium, for what the page tests' browser can't do.
 
 A method that's added to `Day` has to prove that it loses no page, and that after 6 pm it changes nothing for anyone who isn't on their last pages. A new button has to ask first if it goes through `game.start_over`, `router.push` or `diary.forget`, but the claims don't cover one that goes around them. Every dusk checks that the day has its week's books, with no page lost.
 

@@ -54,6 +54,22 @@ main {
   border-radius: 14px;
 }
 
+/* A warning lies over the sky, where it's seen in play and pushes nothing aside. */
+.stage .alert {
+  position: absolute;
+  inset: 0 0 auto;
+  display: block;
+  padding: 0.2rem 0.5rem;
+  border-radius: 0;
+  background: var(--ember);
+  color: var(--night);
+  font-size: clamp(0.75rem, 2.5cqi, 1rem);
+  line-height: 1.25;
+  text-align: center;
+  text-wrap: balance;
+  pointer-events: none;
+}
+
 .notice {
   grid-area: stage;
   z-index: 1;

@@ -23,7 +23,7 @@ claim before router.push(_) {
   dialog.confirm returned true or game.is_in_progress returned false
 }
 
-claim never uses game.start_over except [game.give_up, game.follow_address]
+claim never uses game.start_over except [game.give_up, game.follow_address, game.renew_dawn]
 
 // Nor does any throw away a saved week. Its only other change is a dusk that carries it on.
 claim before saved_weeks.forget(_) { dialog.confirm returned true }
@@ -42,6 +42,11 @@ view Page() {
         <Print day={game.day} streaks={game.exposure.streaks} caption={caption}/>
       } else {
         <Stage/>
+      }
+      if game.phase is :running | :paused and game.is_out_of_date {
+        <p class="alert warning" role="alert">
+          "This day won't be kept: the saved week has changed since its dawn."
+        </p>
       }
     </div>
     <Notice/>

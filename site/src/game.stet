@@ -2,6 +2,7 @@
 import widgets/dialog
 import widgets/toasts
 import ./chime
+import ./hand
 import ./help
 import ./keys
 import ./records
@@ -21,7 +22,7 @@ const longest_step = 250
 
 pub const cost_of_giving_up = "Today's books won't be counted."
 
-// `week` is the saved week, which lacks the day if another tab had changed it since dawn.
+// `week` is the saved week, which lacks the day if it had changed since dawn.
 pub data Evening { week: Week, is_day_kept: Bool }
 
 // The week as it stood at this day's dawn.
@@ -47,6 +48,9 @@ pub live count = "{@tally.size} of {@day.readers.size.with_noun("book", "books")
 
 // The day that the saved week goes on with, which another tab can change.
 pub live next_weekday = saved_weeks.upcoming(@week.seed).today()
+
+// Whether the saved week has changed since this day's dawn, so that the day wouldn't be kept.
+pub live is_out_of_date = not saved_weeks.is_upcoming(@week)
 
 pub live dawn_tip: advice.Tip? = if @phase != :dawn {
   none
@@ -81,9 +85,11 @@ pub fn begin_if_ready() {
 
 // Goes to the morning of the first day that hasn't reached dusk. It changes nothing that's saved.
 fn start_over() {
+  saved_weeks.read_again()
   @week = saved_weeks.upcoming(vaults.number)
   (@day, @exposure, @phase, @evening) = (@week.morning(), Exposure(), :dawn, none)
   keys.put_down()
+  hand.let_go()
 }
 
 fn is_in_progress() -> Bool {
@@ -130,6 +136,18 @@ task follow_address {
   restart on vaults.number
 
   start_over()
+}
+
+task follow_saved_week {
+  run while @phase == :dawn and @is_out_of_date
+
+  renew_dawn()
+}
+
+fn renew_dawn() {
+  claim if old @phase != :dawn { identical((@week, @day, @phase), old (@week, @day, @phase)) }
+
+  if @phase == :dawn { start_over() }
 }
 
 pub fn run() {
@@ -196,6 +214,7 @@ fn step(milliseconds: Size) {
 task keep_time {
   run while @phase == :running
 
+  saved_weeks.read_again()
   var last_frame = (await Window.next_frame()).round()
   while not @day.is_over() {
     now = (await Window.next_frame()).round()

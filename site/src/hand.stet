@@ -66,9 +66,11 @@ pub fn release(event: PointerEvent) {
 
 pub fn leave() { @pointer = none }
 
+pub fn let_go() { @hold = none }
+
 // A pause or the dusk takes the glass out of the keeper's hand.
-task let_go {
+task let_go_when_closed {
   run while not game.is_open
 
-  @hold = none
+  let_go()
 }

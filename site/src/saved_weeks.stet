@@ -7,14 +7,26 @@ import ./rules/weeks { SavedWeek, Week }
 
 live saved = storage.slot("weeks", List<SavedWeek>(), from_text: read_each)
 
-// One week that can't be read doesn't take the other vaults' with it.
+// One week that can't be read doesn't take the other vaults' with it. If none can, this gives an
+// empty list, since with none the slot would go on showing weeks that a reload wouldn't.
 fn read_each(text: Str) -> List<SavedWeek>? {
-  parts = try json.try_decode<List<RawJson>>(text)
+  parts = json.try_decode<List<RawJson>>(text) else []
   parts.filter_map(part => json.try_decode<SavedWeek>(part.text()))
 }
 
 pub fn latest(vault: Int) -> Week { diary.latest(@saved.value, vault) }
 pub fn upcoming(vault: Int) -> Week { diary.upcoming(@saved.value, vault) }
+pub fn is_upcoming(week: Week) -> Bool { diary.is_upcoming(@saved.value, week) }
+
+// A page that's frozen, or is being kept for Back and Forward, may not hear what others save.
+pub fn read_again() { @saved.read_again() }
+
+task read_on_return {
+  loop {
+    await Window.wait_for(["pageshow", "visibilitychange"])
+    read_again()
+  }
+}
 
 pub fn keep(week: Week, day: Day) -> Bool { @saved.change(all => diary.keep(edit all, week, day)) }
 

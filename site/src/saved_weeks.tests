@@ -1,7 +1,8 @@
 import test_tabs { BrowserTab, css, wait }
 import ./helpers {
-  after_short_monday, card, dawn_beam, drag, finish_two_books, first_mirror, open_saved, open_vault,
-  one_book_to_go, play_dark_day, play_short_monday, position, queue, wims_globe,
+  after_short_monday, card, dawn_beam, drag, finish_two_books, first_mirror, first_pane, point_to,
+  save, open_saved, open_vault, one_book_to_go, play_dark_day, play_short_monday, position, queue,
+  wims_globe,
 }
 
 with test_tabs
@@ -64,11 +65,13 @@ test "Tuesday waits for Begin or P, and starting it over brings back its own mor
 test "of two tabs that play Monday, the first to reach dusk counts" {
   set_time_limit(4m)
   (first, second) = (open_vault(), open_vault())
+  finish_two_books(second)
+  second.click("Pause")
   play_short_monday(first)
   expect first.count(css(".alert")) == 0
-  expect_monday(second)
+  expect second.is_visible("Monday · 2 of 36 this week")
 
-  finish_two_books(second)
+  second.click("Resume")
   wait(160s)
   expect second.is_visible("2 of 18 books finished") and second.is_visible("Best: 1 book")
   expect second.has_text(css(".alert"), "This day wasn't kept")
@@ -177,10 +180,34 @@ test "whatever is saved meanwhile, a dawn is the saved one, and a day that can't
 test "a tab that hasn't yet heard of another's dusk doesn't save over it" {
   set_time_limit(3m)
   tab = open_vault()
+  for key in ["1", "x", "p"] { tab.press(key) }
   tab.store(:local, "weeks", "[{json.encode(after_short_monday())}]", is_heard: false)
-  play_dark_day(tab)
+  wait(184s)
   expect tab.has_text(css(".alert"), "This day wasn't kept") and tab.is_visible("No tally yet")
   tab.click("On to Tuesday")
+  expect_tuesday(tab)
+}
+
+test "a dusk that wasn't heard of is found when a day begins, and when it's started over" {
+  tab = open_vault()
+  tab.store(:local, "weeks", stored_text(:thursday), is_heard: false)
+  tab.click("Begin")
+  expect tab.is_visible(wont_be_kept)
+  tab.click("Pause")
+  tab.store(:local, "weeks", stored_text(:tuesday), is_heard: false)
+  for label in ["Start the day over", "Start over"] { tab.click(label) }
+  expect_tuesday(tab)
+}
+
+test "a new morning takes the old one's glass out of the keeper's hand" {
+  tab = open_vault()
+  point_to(tab, first_pane)
+  tab.pointer_down()
+  point_to(tab, dawn_beam)
+  expect tab.count(css(".pane.hung")) == 1
+  save(tab, after_short_monday())
+  point_to(tab, wims_globe)
+  tab.pointer_up()
   expect_tuesday(tab)
 }
 
@@ -197,6 +224,7 @@ test "a saved week that can't be read gives Monday" {
     text.replace("22250", "22400"),
   )
   tab.store(:local, "weeks", damaged)
+  expect_monday(tab)
   tab.reload()
   expect_monday(tab)
 }

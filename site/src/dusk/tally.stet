@@ -38,7 +38,7 @@ pub view Tally(evening: Evening) {
   </div>
   if not evening.is_day_kept {
     <p class="alert warning" role="status">
-      "This day wasn't kept, because another tab had already played it or started the week over."
+      "This day wasn't kept: the saved week had changed since its dawn."
     </p>
   }
   if not @has_week_ended { <WeekSoFar week={evening.week} today={game.today}/> }

@@ -16,16 +16,22 @@ pub fn upcoming(saved: [SavedWeek], vault: Int) -> Week {
   if week.is_over() { Week(vault) } else { week }
 }
 
+// Whether a day that begins as `week`'s morning would be kept.
+pub fn is_upcoming(saved: [SavedWeek], week: Week) -> Bool {
+  upcoming(saved, week.seed).saved() == week.saved()
+}
+
 // Saves a day that began as `week`'s morning. Returns false, and changes nothing, if another tab
 // has moved the saved week on or started it over since then.
 pub fn keep(edit saved: List<SavedWeek>, week: Week, day: Day) -> Bool {
   require not week.is_over() and week.leads_to(day)
   claim result == (upcoming(old saved, week.seed).saved() == week.saved())
+  claim result == is_upcoming(old saved, week)
   claim if result and latest(saved, week.seed) returns kept { identical(kept, week.after(day)) }
   claim if not result { identical(saved, old saved) }
   claim every other in old saved { other.vault == week.seed or saved.has(other) }
 
-  if upcoming(saved, week.seed).saved() != week.saved() { return false }
+  if not is_upcoming(saved, week) { return false }
 
   forget(edit saved, week.seed)
   closed = week.after(day)
