@@ -1,6 +1,6 @@
-import test_tabs { BrowserTab, css, wait }
+import test_tabs { BrowserTab, css, open_blank_tab, wait }
 import ./helpers {
-  after_short_monday, drag, finish_two_books, first_mirror, first_pane, lines_of, open_saved,
+  after_short_monday, drag, finish_two_books, first_mirror, first_pane, lines_of, load, open_saved,
   open_vault, quills_globe,
 }
 import ./rules/geometry { point }
@@ -120,6 +120,57 @@ test "the whole picture is in view on a laptop, and on a phone either way up" {
     expect picture.y + picture.height <= F64(height) and picture.width >= 300.0
     expect not tab.overflows_horizontally(css("html"))
   }
+}
+
+// Swipes up or down the window's right edge until all of the target is in view.
+fn swipe_to(tab: BrowserTab, target: Str, width: F64, height: F64) {
+  for _ in 0..20 {
+    box = tab.bounding_box(target)
+    if box.y >= 0.0 and box.y + box.height <= height { return }
+    middle = height / 2.0 - tab.bounding_box(css("main")).y
+    tab.finger_down(css("main"), width - 30.0, middle)
+    tab.finger_move(css("main"), width - 30.0, middle + if box.y < 0.0 { 60.0 } else { -60.0 })
+    tab.finger_up()
+  }
+
+  panic("swiping didn't reach {target}")
+}
+
+test "a small phone that's held sideways can be played by finger alone" {
+  set_time_limit(2m)
+  (width, height) = each((568, 320), (592, 336), (608, 360), (568, 260), (480, 320))
+  tab = open_blank_tab()
+  tab.add_touch_screen()
+  tab.resize(width, height)
+  tab.visit("/")
+  load(tab, after_short_monday())
+  tab.finger_down(css("h1"), 20.0, 30.0)
+  tab.finger_move(css("h1"), 20.0, -7.0)
+  tab.finger_up()
+  expect tab.bounding_box(css("h1")).y < 0.0 and not tab.overflows_horizontally(css("html"))
+
+  vault = css("#vault")
+  expect tab.bounding_box(vault).height <= F64(height) and tab.bounding_box(vault).width >= 260.0
+  swipe_to(tab, css(".rack"), F64(width), F64(height))
+  before = tab.bounding_box(css("main"))
+  tab.finger_down(vault, first_pane.x, first_pane.y)
+  tab.finger_move(vault, 400.0, 500.0)
+  tab.finger_up()
+  expect tab.count(css(".pane.hung")) == 1 and tab.bounding_box(css("main")) == before
+
+  swipe_to(tab, "Begin", F64(width), F64(height))
+  tab.tap("Begin")
+  swipe_to(tab, "Next vault", F64(width), F64(height))
+  tab.tap("Next vault")
+  expect tab.is_visible("Leave before dusk?")
+}
+
+test "the picture fills an upright phone's width, and a laptop's height" {
+  tab = open_vault()
+  tab.resize(390, 800)
+  expect tab.bounding_box(css("#vault")).width == 390.0
+  tab.resize(1366, 800)
+  expect tab.bounding_box(css("#vault")).height.round() == 768.0
 }
 
 test "on a phone that's held sideways, glass can be moved while books are announced" {
