@@ -122,6 +122,21 @@ test "the whole picture is in view on a laptop, and on a phone either way up" {
   }
 }
 
+// The picture takes a finger's drags for the glass, so the page is swiped beside it or below it.
+test "in any window, the picture is no taller than that, and leaves a finger room to swipe" {
+  set_time_limit(3m)
+  tab = open_saved(after_short_monday())
+  for width in [320, 360, 420, 480, 540, 559, 560, 568, 608, 609, 680, 844, 1024, 1366, 1920] {
+    for height in [200, 260, 320, 360, 420, 480, width - 1, width, 700, 1080] {
+      tab.resize(width, height)
+      picture = tab.bounding_box(css("#vault"))
+      expect 200.0 <= picture.width and picture.height <= F64(height)
+      expect max(F64(width) - picture.width, F64(height) - picture.height) >= 44.0
+      expect not tab.overflows_horizontally(css("html"))
+    }
+  }
+}
+
 // Swipes up or down the window's right edge until all of the target is in view.
 fn swipe_to(tab: BrowserTab, target: Str, width: F64, height: F64) {
   for _ in 0..20 {
