@@ -19,6 +19,8 @@ The sun waits at dawn until you press Begin or P, or on Monday, until the first 
 
 A globe shows its light even when nobody is seated, so you can aim ahead. With at least one whole candle on it, it glows pale blue and its alcove stays dark. Its card and caption say "Empty, lit by 60 candles", or "Will need 10, has 80 candles" while a reader is on the way. Candles are rounded down.
 
+The picture is never taller than the window. A finger on it moves glass and never scrolls, so there's always room beside or below it to swipe the page. The ledger stands beside it, unless the window is upright or under 560 pixels wide.
+
 Where the picture is under 600 pixels wide, as on a phone, its text is set larger and the rack has no labels. A caption shrinks to the candles that a reader has and needs, as in "12/20", or to "60 candles" under an empty alcove. The cards keep the full words.
 
 A vault's number seeds its alcoves, readers, clouds and slipping, so `/?vault=7` is the same for everyone. Anything but a number from 1 to 4294967295 opens vault 1.
@@ -105,6 +107,7 @@ These are only tested:
 - The best days and weeks, and which of two weeks is the better.
 - That each book is announced once, and the order in which books are listed.
 - The picture and percentages at dusk, and that their light stops at 6 pm.
+- That the picture fits the window, and that a small phone can be played by finger.
 - The place and size of a week's result, and the fit of the text at 390 by 800, 844 by 390 and 1366 by 800.
 
 No test listens to the chime, or judges the color of a glow or the shape of a cloud.

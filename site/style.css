@@ -111,11 +111,24 @@ h1 span { color: var(--ink); font-size: 1.15rem; font-style: italic; }
   .notice.forecast { padding: 0.2rem 0.4rem; font-size: 0.8rem; }
 }
 
-/* In a tall or narrow window, the ledger goes below the picture. */
-@media (orientation: portrait), (max-width: 38rem) {
+/* On a small one, the ledger and the news are narrower, to leave room for the picture. */
+@media (orientation: landscape) and (35rem <= width <= 38rem) {
+  main {
+    grid-template-columns: minmax(0, var(--stage-width)) 17rem;
+    gap: 0.5rem;
+    padding-inline: 0.5rem 0.75rem;
+  }
+  h1 { font-size: 1.6rem; }
+  h1 span { font-size: 1rem; }
+  .toasts { --toasts-inset: auto 0.75rem 0.5rem auto; width: 17rem; }
+}
+
+/* In a tall or narrow window, the ledger goes below the picture. A drag on the picture doesn't
+   scroll, so it's no wider than the window is tall, which leaves room to swipe. */
+@media (orientation: portrait), (width < 35rem) {
   main { grid-template: "masthead" "stage" "notice" "ledger" / minmax(0, 1fr); padding: 0.75rem 0; }
   .masthead, .ledger { margin-inline: 0.75rem; }
-  .stage { position: relative; top: 0; border-radius: 0; }
+  .stage { position: relative; top: 0; justify-self: center; width: min(100%, 100svh); border-radius: 0; }
   p.notice { grid-area: notice; margin-top: 0; font-size: 1.1rem; }
   .notice.forecast { justify-self: center; max-width: 21rem; margin: 0; }
 }

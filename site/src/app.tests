@@ -1,7 +1,7 @@
 import test_tabs { BrowserTab, css, open_blank_tab, wait }
 import ./helpers {
   after_short_monday, drag, finish_two_books, first_mirror, first_pane, lines_of, load, open_saved,
-  open_vault, quills_globe,
+  open_vault, play_dark_day, quills_globe,
 }
 import ./rules/geometry { point }
 
@@ -159,8 +159,9 @@ test "a small phone that's held sideways can be played by finger alone" {
   tab.resize(width, height)
   tab.visit("/")
   load(tab, after_short_monday())
-  tab.finger_down(css("h1"), 20.0, 30.0)
-  tab.finger_move(css("h1"), 20.0, -7.0)
+  title = tab.bounding_box(css("h1"))
+  tab.finger_down(css("h1"), 20.0, title.height - 1.0)
+  tab.finger_move(css("h1"), 20.0, 1.0 - title.y)
   tab.finger_up()
   expect tab.bounding_box(css("h1")).y < 0.0 and not tab.overflows_horizontally(css("html"))
 
@@ -178,6 +179,16 @@ test "a small phone that's held sideways can be played by finger alone" {
   swipe_to(tab, "Next vault", F64(width), F64(height))
   tab.tap("Next vault")
   expect tab.is_visible("Leave before dusk?")
+}
+
+test "a dusk fits the narrow ledger of a small phone that's held sideways" {
+  set_time_limit(3m)
+  tab = open_saved(after_short_monday())
+  tab.resize(560, 260)
+  play_dark_day(tab)
+  expect tab.is_visible("On to Wednesday") and tab.bounding_box(css("#print")).height <= 260.0
+  expect not tab.overflows_horizontally(css("html"))
+    and not tab.overflows_horizontally(css(".choices"))
 }
 
 test "the picture fills an upright phone's width, and a laptop's height" {
@@ -201,7 +212,9 @@ test "on laptops, tablets and phones, news covers nothing below ground, nor the 
   set_time_limit(2m)
   tab = open_vault()
   finish_two_books(tab)
-  for (long, short) in [(1920, 1000), (1366, 650), (1024, 768), (844, 390), (667, 375)] {
+  for (long, short) in [
+    (1920, 1000), (1366, 650), (1024, 768), (844, 390), (667, 375), (568, 320),
+  ] {
     for (width, height) in [(long, short), (short, long)] {
       tab.resize(width, height)
       in_play = [tab.bounding_box(css(".rock")), tab.bounding_box("Pause")]

@@ -152,7 +152,7 @@ test "a pause's three buttons are inside the picture on a phone either way up" {
   set_time_limit(2m)
   tab = open_saved(after_short_monday())
   for key in ["p", "p"] { tab.press(key) }
-  for (width, height) in [(320, 600), (390, 800), (844, 390), (667, 375)] {
+  for (width, height) in [(320, 600), (390, 800), (844, 390), (667, 375), (568, 320), (568, 260)] {
     tab.resize(width, height)
     buttons = tab.bounding_boxes(css(".notice button"))
     picture = tab.bounding_box(css("#vault"))
