@@ -1,7 +1,7 @@
 import test_tabs { BrowserTab, css, wait }
 import ./helpers {
   after_short_monday, card, finish_two_books, first_mirror, light_both, open_saved, open_vault,
-  play_dark_day, position,
+  one_book_to_go, play_dark_day, position, save,
 }
 
 with test_tabs
@@ -124,6 +124,37 @@ test "starting the week over asks first, at dawn, in a pause and at dusk, and ke
     expect tab.is_visible("Monday · 0 of 36 this week") and card(tab, 0)[2] == "0 of 224 pages"
     expect tab.texts(css(".vaults small")) == ["Best: 1 book", "Best week: 31 of 36"]
     expect tab.is_visible("Begin")
+    tab.reload()
+  }
+}
+
+fn expect_asked_about(tab: BrowserTab, week: Str) {
+  expect tab.texts(css("dialog h2")) == ["Start the week over?"] and tab.is_focused("Stay")
+  expect tab.has_text(css("dialog"), week)
+}
+
+test "the question names the saved week, and is asked again if that changes before a yes" {
+  set_time_limit(3m)
+  tab = open_saved(after_short_monday())
+  for key in ["p", "p"] { tab.press(key) }
+  save(tab, one_book_to_go())
+  thursday = tab.stored(:local, "weeks")
+  tab.click("Start the week over")
+  expect_asked_about(tab, "Thursday · 35 of 36 this week")
+  tab.click("Stay")
+  expect tab.stored(:local, "weeks") == thursday
+
+  tab.click("Start the week over")
+  play_dark_day(open_vault())
+  friday = tab.stored(:local, "weeks")
+  tab.click("Start over")
+  expect_asked_about(tab, "Friday · 35 of 36 this week")
+  expect tab.stored(:local, "weeks") == friday
+  expect tab.texts(css(".week-count")) == ["Tuesday · 1 of 36 this week"]
+
+  tab.click("Start over")
+  for _ in 0..2 {
+    expect tab.count(css("dialog")) == 0 and tab.is_visible("Monday · 0 of 36 this week")
     tab.reload()
   }
 }
