@@ -122,10 +122,14 @@ pub action go_to_morning() {
 pub action start_week_over() {
   skip if running
 
-  cost = "This week's books and pages won't be kept. Your bests will."
-  if not await ask("Start the week over?", cost, "Start over") { return }
-  saved_weeks.forget(@week.seed)
+  if not await may_forget(@week) { return }
+  _ = saved_weeks.forget(@week)
   give_up()
+}
+
+fn may_forget(named: Week) -> Bool {
+  cost = "This week's books and pages won't be kept. Your bests will."
+  await ask("Start the week over?", cost, "Start over")
 }
 
 // This has its own name so that app.stet's claims can tell it from following the address, where

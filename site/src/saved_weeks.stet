@@ -30,4 +30,4 @@ task read_on_return {
 
 pub fn keep(week: Week, day: Day) -> Bool { @saved.change(all => diary.keep(edit all, week, day)) }
 
-pub fn forget(vault: Int) { @saved.change(all => diary.forget(edit all, vault)) }
+pub fn forget(week: Week) -> Bool { @saved.change(all => diary.forget(edit all, week)) }

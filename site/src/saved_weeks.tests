@@ -177,6 +177,35 @@ test "whatever is saved meanwhile, a dawn is the saved one, and a day that can't
   }
 }
 
+test "whatever is saved before or behind the question, a yes throws away only the week it names" (
+  before: Elsewhere,
+  behind: Elsewhere,
+  is_paused: Bool,
+  is_heard: Bool,
+) {
+  set_time_limit(2m)
+  tab = open_saved(after_short_monday())
+  if is_paused {
+    for key in ["p", "p"] { tab.press(key) }
+  }
+
+  // A dawn that heard of this could go back to Monday, which has no such button.
+  tab.store(:local, "weeks", stored_text(before), is_heard: is_heard and is_paused)
+  tab.click("Start the week over")
+  expect tab.has_text(css("dialog"), morning_after(before))
+
+  tab.store(:local, "weeks", stored_text(behind), is_heard: is_heard)
+  tab.click("Start over")
+  if morning_after(behind) != morning_after(before) {
+    expect tab.has_text(css("dialog"), morning_after(behind))
+    tab.click("Stay")
+    expect open_vault().texts(css(".week-count")) == [morning_after(behind)]
+  } else {
+    expect tab.count(css("dialog")) == 0 and tab.is_visible("Begin")
+    for page in [tab, open_vault()] { expect_monday(page) }
+  }
+}
+
 test "a tab that hasn't yet heard of another's dusk doesn't save over it" {
   set_time_limit(3m)
   tab = open_vault()

@@ -33,11 +33,23 @@ pub fn keep(edit saved: List<SavedWeek>, week: Week, day: Day) -> Bool {
 
   if not is_upcoming(saved, week) { return false }
 
-  forget(edit saved, week.seed)
+  _ = forget(edit saved, week)
   closed = week.after(day)
   saved.push(closed.saved())
   proof weeks.comes_back_as_saved(closed)
   true
 }
 
-pub fn forget(edit saved: List<SavedWeek>, vault: Int) { saved.retain(week => week.vault != vault) }
+// Throws away `week`. Returns false, and changes nothing, if it's no longer the saved one.
+pub fn forget(edit saved: List<SavedWeek>, week: Week) -> Bool {
+  claim result == (upcoming(old saved, week.seed).saved() == week.saved())
+  claim if result {
+    every other in saved { other.vault != week.seed }
+  }
+
+  claim if not result { identical(saved, old saved) }
+  claim every other in old saved { other.vault == week.seed or saved.has(other) }
+
+  saved.retain(other => other.vault != week.seed)
+  true
+}

@@ -16,7 +16,7 @@ test "a saved week comes back as it was, and belongs to its own vault" {
   var saved = after_short_monday()
   expect upcoming(saved, 2) == Week(2) and keep_dark_day(edit saved, Week(2))
   expect upcoming(saved, 1) == Week(1).after(short_monday())
-  forget(edit saved, 1)
+  expect forget(edit saved, upcoming(saved, 1))
   expect upcoming(saved, 1) == Week(1) and upcoming(saved, 2).today() == :tuesday
 }
 
@@ -33,7 +33,7 @@ test "a week that has ended is followed by a new Monday, and its Friday can't be
 test "a Tuesday isn't kept in a week that was started over, even once that has reached Tuesday" {
   var saved = after_short_monday()
   old_week = upcoming(saved, 1)
-  forget(edit saved, 1)
+  expect forget(edit saved, old_week)
   expect not keep_dark_day(edit saved, old_week)
   expect keep_dark_day(edit saved, Week(1)) and not keep_dark_day(edit saved, old_week)
   expect latest(saved, 1).days_played == 1 and latest(saved, 1).books() == 0
@@ -78,7 +78,7 @@ test "whatever three tabs do, a day is kept just when nobody's place has changed
   for step in steps {
     :reload(tab) | :start_week_over(tab) | :play(tab, _, _) = step
     if step is :start_week_over(_) {
-      forget(edit saved, 1)
+      expect forget(edit saved, upcoming(saved, 1))
       model = blank
     }
 
