@@ -27,7 +27,7 @@ claim never uses game.start_over except [game.give_up, game.follow_address, game
 
 // Nor does any throw away a saved week. Its only other change is a dusk that carries it on.
 claim before saved_weeks.forget(_) { dialog.confirm returned true }
-claim before saved_weeks.forget(week) { game.may_forget(week) returned true }
+claim before saved_weeks.forget(week) { game.may_forget(week, _) returned true }
 claim never uses diary.forget except [saved_weeks.forget, diary.keep]
 
 view Page() {

@@ -122,13 +122,25 @@ pub action go_to_morning() {
 pub action start_week_over() {
   skip if running
 
-  if not await may_forget(@week) { return }
-  _ = saved_weeks.forget(@week)
-  give_up()
+  // If the saved week changes behind the question, a yes throws nothing away, and it's asked again.
+  var has_changed = false
+  loop {
+    saved_weeks.read_again()
+    named = saved_weeks.upcoming(@week.seed)
+    if not await may_forget(named, has_changed) { return }
+    if saved_weeks.forget(named) {
+      give_up()
+      return
+    }
+
+    has_changed = true
+  }
 }
 
-fn may_forget(named: Week) -> Bool {
-  cost = "This week's books and pages won't be kept. Your bests will."
+fn may_forget(named: Week, has_changed: Bool) -> Bool {
+  standing = weeks.standing(named.today(), named.books())
+  lead = if has_changed { "The saved week has just changed, to" } else { "The saved week is at" }
+  cost = "{lead} {standing}. Those books and pages won't be kept. Your bests will."
   await ask("Start the week over?", cost, "Start over")
 }
 

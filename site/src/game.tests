@@ -140,7 +140,7 @@ test "the question names the saved week, and is asked again if that changes befo
   save(tab, one_book_to_go())
   thursday = tab.stored(:local, "weeks")
   tab.click("Start the week over")
-  expect_asked_about(tab, "Thursday · 35 of 36 this week")
+  expect_asked_about(tab, "is at Thursday · 35 of 36 this week")
   tab.click("Stay")
   expect tab.stored(:local, "weeks") == thursday
 
@@ -148,7 +148,7 @@ test "the question names the saved week, and is asked again if that changes befo
   play_dark_day(open_vault())
   friday = tab.stored(:local, "weeks")
   tab.click("Start over")
-  expect_asked_about(tab, "Friday · 35 of 36 this week")
+  expect_asked_about(tab, "has just changed, to Friday · 35 of 36 this week")
   expect tab.stored(:local, "weeks") == friday
   expect tab.texts(css(".week-count")) == ["Tuesday · 1 of 36 this week"]
 

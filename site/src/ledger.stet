@@ -5,6 +5,7 @@ import ./rules/advice
 import ./rules/desks { Desk }
 import ./rules/roster { reader_count }
 import ./rules/sun
+import ./rules/weeks
 import ./shelf { Shelf }
 
 pub view Ledger() {
@@ -20,7 +21,7 @@ pub view Ledger() {
   </p>
   <div>
     <p class="week-count">
-      "{game.today.label} · {game.week.books() + game.tally.size} of {reader_count} this week"
+      {weeks.standing(game.today, game.week.books() + game.tally.size)}
     </p>
     <h2 class="count">{game.count}</h2>
     <Shelf tally={game.tally} reader_count={game.day.readers.size}/>

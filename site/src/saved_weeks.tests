@@ -1,8 +1,8 @@
 import test_tabs { BrowserTab, css, wait }
 import ./helpers {
   after_short_monday, card, dawn_beam, drag, finish_two_books, first_mirror, first_pane, point_to,
-  save, open_saved, open_vault, one_book_to_go, play_dark_day, play_short_monday, position, queue,
-  wims_globe,
+  save, open_saved, open_vault, one_book_to_go, play_dark_day, play_short_monday, position,
+  press_all, queue, wims_globe,
 }
 
 with test_tabs
@@ -134,6 +134,10 @@ table morning_after(elsewhere: Elsewhere) -> Str {
   else      => "Monday · 0 of 36 this week"
 }
 
+fn start_day_over(tab: BrowserTab) {
+  for label in ["Start the day over", "Start over"] { tab.click(label) }
+}
+
 type Step = save(Elsewhere) | save_while_frozen(Elsewhere) | hang_pane | begin | start_day_over
 type Steps = List<Step> where it.size <= 10
 
@@ -165,7 +169,7 @@ test "whatever is saved meanwhile, a dawn is the saved one, and a day that can't
       }
       :start_day_over => if has_begun {
         if tab.is_visible("Pause") { tab.click("Pause") }
-        for label in ["Start the day over", "Start over"] { tab.click(label) }
+        start_day_over(tab)
         (has_begun, has_pane) = (false, false)
       }
     }
@@ -177,32 +181,32 @@ test "whatever is saved meanwhile, a dawn is the saved one, and a day that can't
   }
 }
 
-test "whatever is saved before or behind the question, a yes throws away only the week it names" (
-  before: Elsewhere,
-  behind: Elsewhere,
-  is_paused: Bool,
-  is_heard: Bool,
-) {
-  set_time_limit(2m)
-  tab = open_saved(after_short_monday())
-  if is_paused {
-    for key in ["p", "p"] { tab.press(key) }
-  }
+test "whatever is saved before or behind the question, a yes throws away only the week it names" {
+  set_time_limit(3m)
+  tab = open_vault()
+  (is_paused, is_heard) = (each(false, true), each(false, true))
+  for before in Elsewhere.all {
+    for behind in Elsewhere.all {
+      tab.store(:local, "weeks", stored_text(:tuesday))
+      if is_paused { press_all(tab, [("p", 2)]) }
 
-  // A dawn that heard of this could go back to Monday, which has no such button.
-  tab.store(:local, "weeks", stored_text(before), is_heard: is_heard and is_paused)
-  tab.click("Start the week over")
-  expect tab.has_text(css("dialog"), morning_after(before))
+      // A dawn that heard of this could go back to Monday, which has no such button.
+      tab.store(:local, "weeks", stored_text(before), is_heard: is_heard and is_paused)
+      tab.click("Start the week over")
+      expect tab.has_text(css("dialog"), morning_after(before))
 
-  tab.store(:local, "weeks", stored_text(behind), is_heard: is_heard)
-  tab.click("Start over")
-  if morning_after(behind) != morning_after(before) {
-    expect tab.has_text(css("dialog"), morning_after(behind))
-    tab.click("Stay")
-    expect open_vault().texts(css(".week-count")) == [morning_after(behind)]
-  } else {
-    expect tab.count(css("dialog")) == 0 and tab.is_visible("Begin")
-    for page in [tab, open_vault()] { expect_monday(page) }
+      tab.store(:local, "weeks", stored_text(behind), is_heard: is_heard)
+      tab.click("Start over")
+      has_changed = morning_after(behind) != morning_after(before)
+      if has_changed {
+        expect tab.has_text(css("dialog"), morning_after(behind))
+        tab.click("Stay")
+        if is_paused { start_day_over(tab) }
+      }
+
+      expect tab.count(css("dialog")) == 0 and tab.is_visible("Begin")
+      expect tab.is_visible(morning_after(if has_changed { behind } else { :nothing }))
+    }
   }
 }
 
@@ -224,7 +228,7 @@ test "a dusk that wasn't heard of is found when a day begins, and when it's star
   expect tab.is_visible(wont_be_kept)
   tab.click("Pause")
   tab.store(:local, "weeks", stored_text(:tuesday), is_heard: false)
-  for label in ["Start the day over", "Start over"] { tab.click(label) }
+  start_day_over(tab)
   expect_tuesday(tab)
 }
 

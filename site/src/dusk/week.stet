@@ -1,6 +1,5 @@
 // The week's books, day by day.
 import ../rules/outcomes
-import ../rules/roster { reader_count }
 import ../rules/weekdays { Weekday }
 import ../rules/weeks { Week }
 
@@ -9,7 +8,7 @@ pub view WeekSoFar(week: Week, today: Weekday) {
     if week.outcome() is some(outcome) {
       <h2 tabindex="-1" autofocus>{outcomes.headline(outcome)}</h2>
     } else {
-      <h3>"{today.label} · {week.books()} of {reader_count} this week"</h3>
+      <h3>{weeks.standing(today, week.books())}</h3>
     }
     <dl>
       for weekday in Weekday.all {

@@ -31,9 +31,8 @@ pub fn keep(edit saved: List<SavedWeek>, week: Week, day: Day) -> Bool {
   claim if not result { identical(saved, old saved) }
   claim every other in old saved { other.vault == week.seed or saved.has(other) }
 
-  if not is_upcoming(saved, week) { return false }
+  if not forget(edit saved, week) { return false }
 
-  _ = forget(edit saved, week)
   closed = week.after(day)
   saved.push(closed.saved())
   proof weeks.comes_back_as_saved(closed)
@@ -50,6 +49,7 @@ pub fn forget(edit saved: List<SavedWeek>, week: Week) -> Bool {
   claim if not result { identical(saved, old saved) }
   claim every other in old saved { other.vault == week.seed or saved.has(other) }
 
+  if not is_upcoming(saved, week) { return false }
   saved.retain(other => other.vault != week.seed)
   true
 }

@@ -67,6 +67,10 @@ pub fn Week.books_on(self, weekday: Weekday) -> Int {
   @entries.count(entry => entry.bookmark is :finished(on, _) and on == weekday)
 }
 
+pub fn standing(today: Weekday, books: Int) -> Text {
+  "{today.label} · {books} of {reader_count} this week"
+}
+
 // Returns none until the week is over.
 pub fn Week.outcome(self) -> Outcome? {
   claim match result {
