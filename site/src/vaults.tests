@@ -56,6 +56,19 @@ test "Back and Forward ask before they end a day, and staying keeps its pages" {
   expect tab.is_visible("Vault 2") and tab.is_visible("Begin")
 }
 
+test "staying at Back's question leaves the day paused" {
+  tab = open_vault()
+  for label in ["Next vault", "Previous vault"] { tab.click(label) }
+  for key in ["1", "shift+a", "p"] { tab.press(key) }
+  wait(2.55s)
+  expect tab.is_visible("6:10 am") and tab.is_visible("25 of 224 pages")
+  cards = tab.texts(css(".desks li"))
+  tab.back()
+  expect tab.is_visible("Resume")
+  wait(4s)
+  expect tab.is_visible("6:10 am") and tab.texts(css(".desks li")) == cards
+}
+
 test "a reload asks first during the day, but not at dawn" {
   tab = open_vault()
   tab.reload()
