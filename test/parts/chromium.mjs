@@ -1,6 +1,6 @@
 // Serves the built site on the loopback address, and drives a real Chromium over its debugging pipe.
 import { spawn } from "node:child_process";
-import { once } from "node:events";
+import { EventEmitter, once } from "node:events";
 import { mkdtemp, readFile, rm } from "node:fs/promises";
 import { createServer } from "node:http";
 import { tmpdir } from "node:os";
@@ -60,9 +60,7 @@ export async function withChromium(steps) {
     const { sessionId } = await call("Target.attachToTarget", { targetId, flatten: true });
     const tab = new Tab(origin, (method, params) => call(method, params, sessionId));
     listeners.push(message => {
-      if (message.sessionId !== sessionId || message.method !== "Page.javascriptDialogOpening") return;
-      tab.questions.push(message.params.type);
-      setTimeout(() => tab.call("Page.handleJavaScriptDialog", { accept: tab.answer }), 300);
+      if (message.sessionId === sessionId) tab.events.emit(message.method);
     });
     await tab.call("Page.enable");
     await tab.call("Page.addScriptToEvaluateOnNewDocument", { source: `(${hurriedFrames})()` });
@@ -82,9 +80,7 @@ export async function withChromium(steps) {
 }
 
 class Tab {
-  // The kinds of question that the browser has asked, and what each is to be answered.
-  questions = [];
-  answer = false;
+  events = new EventEmitter();
 
   constructor(origin, call) { Object.assign(this, { origin, call }); }
 
@@ -113,6 +109,11 @@ class Tab {
   async go(steps) {
     const { currentIndex, entries } = await this.call("Page.getNavigationHistory");
     await this.call("Page.navigateToHistoryEntry", { entryId: entries[currentIndex + steps].id });
+  }
+
+  async declineNextQuestion() {
+    await once(this.events, "Page.javascriptDialogOpening", { signal: AbortSignal.timeout(90_000) });
+    await this.call("Page.handleJavaScriptDialog", { accept: false });
   }
 
   async press(...keys) {
