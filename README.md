@@ -25,7 +25,7 @@ Where the picture is under 600 pixels wide, as on a phone, its text is set large
 
 A vault's number seeds its alcoves, readers, clouds and slipping, so `/?vault=7` is the same for everyone. Anything but a number from 1 to 4294967295 opens vault 1.
 
-The page asks before you start a day or a week over, or leave or reload in the middle of a day. While a question is open, the sun stands still, and no key runs the day or moves a glass. Any answer but yes leaves everything as it was, with a day that had begun paused.
+The page asks before you start a day or a week over, or leave or reload in the middle of a day. While a question is open, the sun stands still, and no key runs the day or moves a glass. Any answer but yes leaves everything as it was, with a day that had begun paused. That goes for the browser's questions at Back, Forward and a reload too.
 
 ## The week
 
@@ -96,7 +96,7 @@ The proofs hold however the glass is arranged. They share three gaps:
 
 **A day is kept only if it began from the saved morning.** It's proved that dusk saves a day just when it began from the week that's found for its vault, and otherwise saves nothing. Other vaults' weeks are left alone, and a week loses nothing by being put in its saved form. Finding the right week to go on from is only tested. So are writing to the browser, reading it back, what two real tabs do, that a dawn follows the saved week, and that a day which can't be kept says so.
 
-**No button throws away a day or a week until you've said yes.** It's proved that in the middle of a day, a button starts it over or opens another vault only after a yes, and that "Start the week over" always needs one. The day can't be resumed while that question is open. A yes throws away a week only if the one that's found saved is still the one that was asked about, and leaves other vaults' alone. It's only tested that the question's words name that week, that a yes acts, that a no loses nothing, that the clock and the keys stop for the question, and that the browser asks at Back, Forward or a reload.
+**No button throws away a day or a week until you've said yes.** It's proved that in the middle of a day, a button starts it over or opens another vault only after a yes, and that "Start the week over" always needs one. The day can't be resumed while that question is open. A yes throws away a week only if the one that's found saved is still the one that was asked about, and leaves other vaults' alone. It's only tested that the question's words name that week, that a yes acts, that a no loses nothing, that the clock and the keys stop for the question, and that the browser asks at Back, Forward or a reload, and staying pauses.
 
 ### The rest
 

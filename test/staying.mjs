@@ -29,7 +29,7 @@ await withChromium(async openTab => {
   for (const [way, leave] of Object.entries(waysToLeave)) {
     if (await tab.text(".hour button") !== "Pause") await tab.press("p");
     await tab.shows("Pause");
-    const answered = tab.declineNextQuestion();
+    const answered = tab.answerNextQuestion(false);
     await leave(tab);
     await answered;
     await sleep(500);
@@ -42,4 +42,11 @@ await withChromium(async openTab => {
   }
 
   assert.deepEqual(ranOn, []);
+
+  // A yes still leaves, and the history is as it was.
+  await Promise.all([tab.answerNextQuestion(true), tab.go(-1)]);
+  await tab.shows("Vault 2");
+  assert.equal(await tab.text(".hour button"), "Begin");
+  await tab.go(1);
+  await tab.shows("Vault 1");
 });

@@ -12,7 +12,7 @@ import ./ledger { Ledger }
 import ./rules/diary
 import ./saved_weeks
 import ./scene/stage { Stage }
-import ./vaults { VaultPicker }
+import ./vaults { LeavingGuard, VaultPicker }
 
 // No button starts a day in progress over, or leaves its vault, until the keeper has said yes.
 claim before game.give_up() {
@@ -55,6 +55,7 @@ view Page() {
       if game.evening is some(evening) { <Tally evening={evening}/> } else { <Ledger/> }
       <VaultPicker/>
     </aside>
+    <LeavingGuard/>
     <dialog.ConfirmDialog/>
     <toasts.ToastList/>
   </main>

@@ -20,9 +20,7 @@ pub view Ledger() {
     }
   </p>
   <div>
-    <p class="week-count">
-      {weeks.standing(game.today, game.week.books() + game.tally.size)}
-    </p>
+    <p class="week-count">{weeks.standing(game.today, game.week.books() + game.tally.size)}</p>
     <h2 class="count">{game.count}</h2>
     <Shelf tally={game.tally} reader_count={game.day.readers.size}/>
   </div>

@@ -1,4 +1,5 @@
 // Which vault is being played. Its number is its seed, and is kept in the address to be shared.
+import browser
 import icons { Icon }
 import router
 import ./game
@@ -20,11 +21,25 @@ pub action go_to(next: Int) {
   if await game.may_give_up(leaving_question, "Leave") { router.push("/?vault={next}") }
 }
 
-// Back, Forward, a reload and closing the tab would each end the day too.
-task ask_before_leaving {
-  run while game.phase is :running | :paused
+// Back, Forward, a reload and closing the tab would each end the day too. The router holds a move
+// between vaults for this to ask about, and has the browser ask about the rest.
+pub view LeavingGuard() {
+  live question = "{leaving_question} {game.cost_of_giving_up}"
+  live leaving = router.hold_before_leaving(game.phase is :running | :paused, @question)
 
-  await router.ask_before_leaving("{leaving_question} {game.cost_of_giving_up}")
+  task ask_before_moving {
+    run while @leaving.is_held
+
+    game.pause()
+    if window.confirm(@question) { @leaving.go_on() } else { @leaving.cancel() }
+  }
+
+  task pause_before_unloading {
+    run while game.phase == :running
+
+    await Window.wait_for(["beforeunload"])
+    game.pause()
+  }
 }
 
 pub view VaultPicker() {

@@ -111,9 +111,10 @@ class Tab {
     await this.call("Page.navigateToHistoryEntry", { entryId: entries[currentIndex + steps].id });
   }
 
-  async declineNextQuestion() {
+  async answerNextQuestion(accept) {
     await once(this.events, "Page.javascriptDialogOpening", { signal: AbortSignal.timeout(90_000) });
-    await this.call("Page.handleJavaScriptDialog", { accept: false });
+    await sleep(300);
+    await this.call("Page.handleJavaScriptDialog", { accept });
   }
 
   async press(...keys) {
