@@ -34,11 +34,10 @@ fn light_four(tab: BrowserTab) {
   aim(tab, 4, 5)
 }
 
-// How long each announcement shows in the next ten seconds, none of which may cover Pause.
-fn watch(tab: BrowserTab) -> Map<Text, Duration> {
-  var shown = Map<Text, Duration>()
+// Lets some frames pass, and adds up how long each announcement shows. None may cover Pause.
+fn watch(tab: BrowserTab, frames: Int, edit shown: Map<Text, Duration>) {
   pause = tab.bounding_box("Pause")
-  for _ in 0..40 {
+  for _ in 0..frames {
     for text in tab.texts(css(".toast")) { shown.get_or_insert(text, 0s) += 250ms }
     if tab.count(css(".toast")) > 0 {
       expect not tab.bounding_boxes(css(".toast")).any(toast => toast.overlaps(pause))
@@ -46,8 +45,6 @@ fn watch(tab: BrowserTab) -> Map<Text, Duration> {
 
     wait(250ms)
   }
-
-  shown
 }
 
 test "four books that are finished together each show for three seconds, clear of Pause" {
@@ -56,7 +53,8 @@ test "four books that are finished together each show for three seconds, clear o
   light_four(tab)
   tab.resize(375, 553)
   tab.click("Begin")
-  shown = watch(tab)
+  var shown = Map<Text, Duration>()
+  watch(tab, 40, edit shown)
   expect tab.is_visible("4 of 18 books finished") and tab.count(css(".toast")) == 0
   expect shown.keys().sorted() == [
     "Odile finished Notes on Dust. ×",
@@ -65,4 +63,30 @@ test "four books that are finished together each show for three seconds, clear o
     "Wim finished A History of Moths. ×",
   ]
   expect shown.values() == [3s, 3s, 3s, 3s]
+}
+
+test "however close together all six alcoves finish, each book shows for three seconds" {
+  set_time_limit(3m)
+  gap = each(0, 250, 1000)
+  names = ["Wim", "Quill", "Vesna", "Odile", "Farid", "Pim"]
+  time_left = List.filled_by(6, i => (names[i], if i < 4 { 200 + i * gap } else { 200 }))
+  tab = open_saved(tuesday_with(time_left))
+  light_four(tab)
+  tab.resize(375, 553)
+  tab.click("Begin")
+  var shown = Map<Text, Duration>()
+  watch(tab, 2 + 3 * gap / 250, edit shown)
+
+  // The last two need more light, so they get the whole beam for a frame each.
+  for key in ["5", "x", "6", "x", "7", "x"] { tab.press(key) }
+  for alcove in [3, 4] {
+    aim(tab, 1, alcove)
+    watch(tab, 1, edit shown)
+  }
+
+  expect tab.is_visible("6 of 18 books finished")
+  watch(tab, 40, edit shown)
+  expect shown.keys().map(text => Text(text.cut(' ').0)).sorted()
+    == names.map(name => Text(name)).sorted()
+  expect shown.values() == List.filled(6, 3s) and tab.count(css(".toast")) == 0
 }
