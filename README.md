@@ -54,7 +54,7 @@ The page asks before you start a day or a week over, or leave or reload in the m
 - Closing time's three seconds are the game's own. A browser that draws under four frames a second slows them, as it does the rest of the day.
 - Crowded glass may lose light, by the limits under "Only spent light vanishes".
 - The vault's text is under 10 screen pixels in a picture that's under 360 wide. Between 600 and about 830, its smallest words are too.
-- The ledger doesn't list finished titles by day. Each is announced for three seconds, shows when a mouse rests on the shelf, and is listed at dusk.
+- The ledger doesn't list finished titles by day. Each is announced for three seconds, two at a time with the rest waiting their turn. A title also shows when a mouse rests on the shelf, and is listed at dusk.
 
 ## The rules, and what's proved
 
@@ -105,7 +105,7 @@ These are only tested:
 - The sun's course, aiming, where the pointer and the keys put the glass, and the tips.
 - What a vault's number gives, that no name comes twice, and who is seated at dawn.
 - The best days and weeks, and which of two weeks is the better.
-- That each book is announced once, and the order in which books are listed.
+- That each book is announced once, for three seconds and clear of Pause, and the order in which books are listed.
 - The picture and percentages at dusk, and that their light stops at 6 pm.
 - That the picture fits the window, and that a small phone can be played by finger.
 - The place and size of a week's result, and the fit of the text at 390 by 800, 844 by 390 and 1366 by 800.

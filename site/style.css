@@ -99,6 +99,9 @@ p.notice { pointer-events: none; }
 
 main:has(.holding) .notice { opacity: 0.4; }
 
+/* A resting pointer keeps news up after its turn, so the newest two take its place. */
+.toast:nth-child(n + 3 of [data-kind="info"]) { display: none; }
+
 .ledger { grid-area: ledger; display: flex; flex-direction: column; gap: 0.9rem; }
 .masthead { grid-area: masthead; display: flex; align-items: center; }
 p { margin: 0; }

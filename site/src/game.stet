@@ -1,10 +1,10 @@
 // The day that's being played, and the clock that drives it.
 import widgets/dialog
-import widgets/toasts
 import ./chime
 import ./hand
 import ./help
 import ./keys
+import ./news
 import ./records
 import ./rules/advice
 import ./rules/daylight { Day }
@@ -222,7 +222,7 @@ fn step(milliseconds: Size) {
 
   for place, reader in @tally {
     if place < already_finished { continue }
-    toasts.show("{reader.ticket.name} finished {reader.ticket.book.title}.", duration: 3s)
+    news.announce(reader)
     chime.ring(place)
   }
 }

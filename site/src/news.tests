@@ -1,4 +1,3 @@
-// The announcements of finished books.
 import test_tabs { BrowserTab, css, wait }
 import ./helpers { drag, first_mirror, first_pane, open_saved, position }
 import ./rules/daylight { Day }
@@ -34,12 +33,21 @@ fn light_four(tab: BrowserTab) {
   aim(tab, 4, 5)
 }
 
+// This stops between two frames, so that `watch` doesn't look just as an announcement comes or
+// goes.
+fn begin_on_phone(tab: BrowserTab) {
+  tab.resize(375, 553)
+  tab.click("Begin")
+  tab.hover("Pause")
+  wait(125ms)
+}
+
 // Lets some frames pass, and adds up how long each announcement shows. None may cover Pause.
 fn watch(tab: BrowserTab, frames: Int, edit shown: Map<Text, Duration>) {
   pause = tab.bounding_box("Pause")
   for _ in 0..frames {
     for text in tab.texts(css(".toast")) { shown.get_or_insert(text, 0s) += 250ms }
-    if tab.count(css(".toast")) > 0 {
+    if not tab.texts(css(".toast")).is_empty() {
       expect not tab.bounding_boxes(css(".toast")).any(toast => toast.overlaps(pause))
     }
 
@@ -47,12 +55,16 @@ fn watch(tab: BrowserTab, frames: Int, edit shown: Map<Text, Duration>) {
   }
 }
 
-test "four books that are finished together each show for three seconds, clear of Pause" {
-  set_time_limit(2m)
+fn open_with_four_nearly_done() -> BrowserTab {
   tab = open_saved(tuesday_with([("Wim", 200), ("Quill", 200), ("Vesna", 200), ("Odile", 200)]))
   light_four(tab)
-  tab.resize(375, 553)
-  tab.click("Begin")
+  begin_on_phone(tab)
+  tab
+}
+
+test "four books that are finished together each show for three seconds, clear of Pause" {
+  set_time_limit(2m)
+  tab = open_with_four_nearly_done()
   var shown = Map<Text, Duration>()
   watch(tab, 40, edit shown)
   expect tab.is_visible("4 of 18 books finished") and tab.count(css(".toast")) == 0
@@ -65,26 +77,58 @@ test "four books that are finished together each show for three seconds, clear o
   expect shown.values() == [3s, 3s, 3s, 3s]
 }
 
-test "however close together all six alcoves finish, each book shows for three seconds" {
-  set_time_limit(3m)
-  gap = each(0, 250, 1000)
-  names = ["Wim", "Quill", "Vesna", "Odile", "Farid", "Pim"]
-  time_left = List.filled_by(6, i => (names[i], if i < 4 { 200 + i * gap } else { 200 }))
-  tab = open_saved(tuesday_with(time_left))
-  light_four(tab)
-  tab.resize(375, 553)
-  tab.click("Begin")
+test "a pointer that rests on the news doesn't hold back the rest, or pile it over Pause" {
+  set_time_limit(2m)
+  tab = open_with_four_nearly_done()
+  wait(500ms)
+  tab.hover(css(".toast", showing: "Wim"))
   var shown = Map<Text, Duration>()
-  watch(tab, 2 + 3 * gap / 250, edit shown)
+  watch(tab, 40, edit shown)
+  expect shown.keys().map(text => Text(text.cut(' ').0)) == ["Quill", "Wim", "Odile", "Vesna"]
+  expect shown.values()[2..].all(time => time >= 3s)
+}
 
-  // The last two need more light, so they get the whole beam for a frame each.
-  for key in ["5", "x", "6", "x", "7", "x"] { tab.press(key) }
-  for alcove in [3, 4] {
-    aim(tab, 1, alcove)
-    watch(tab, 1, edit shown)
+test "news that's waiting its turn isn't used up while the tab is hidden" {
+  set_time_limit(2m)
+  tab = open_with_four_nearly_done()
+  wait(500ms)
+  tab.hide()
+  wait(1m)
+  tab.show()
+  expect tab.texts(css(".toast")).map(text => Text(text.cut(' ').0)) == ["Odile", "Vesna"]
+}
+
+// Those who walk in cast shadows, so a book may take a few frames longer than its pages do.
+fn watch_until_finished(tab: BrowserTab, books: Int, edit shown: Map<Text, Duration>) {
+  count = "{books} of 18 books finished"
+  for _ in 0..24 {
+    if not tab.is_visible(count) { watch(tab, 1, edit shown) }
   }
 
-  expect tab.is_visible("6 of 18 books finished")
+  expect tab.is_visible(count)
+}
+
+test "however close together all six alcoves finish, each book shows for three seconds" {
+  set_time_limit(3m)
+  gap = each(0, 250, 500)
+  names = ["Odile", "Vesna", "Wim", "Quill", "Farid", "Pim"]
+  time_left = List.filled_by(6, i => (names[i], if i < 4 { 200 + i * gap } else { 100 }))
+  tab = open_saved(tuesday_with(time_left))
+  light_four(tab)
+  begin_on_phone(tab)
+  var shown = Map<Text, Duration>()
+  watch_until_finished(tab, 4, edit shown)
+
+  // The last two need more light, so they get the whole beam in turn.
+  for key in ["5", "x", "6", "x", "7", "x"] { tab.press(key) }
+  aim(tab, 1, 3)
+  watch_until_finished(tab, 5, edit shown)
+  relay = Day(1).vault.alcoves[4].spot(-130.0, 52.0)
+  drag(tab, point(326.0, 766.0), relay)
+  drag(tab, position(tab, ":nth-child(1 of .handle) circle"), relay)
+  aim(tab, 2, 4)
+  watch_until_finished(tab, 6, edit shown)
+
   watch(tab, 40, edit shown)
   expect shown.keys().map(text => Text(text.cut(' ').0)).sorted()
     == names.map(name => Text(name)).sorted()
