@@ -89,3 +89,11 @@ test "a day's tally leaves another vault's best as it was" {
   tab.click("Next vault")
   expect tab.is_visible("Best: 7 books")
 }
+
+test "the last vault has no next one" {
+  tab = open_vault("/?vault=4294967294")
+  tab.click("Next vault")
+  expect tab.is_visible("Vault 4294967295") and tab.is_disabled("Next vault")
+  tab.click("Previous vault")
+  expect tab.is_visible("Vault 4294967294") and tab.is_enabled("Next vault")
+}
