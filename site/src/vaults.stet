@@ -8,14 +8,13 @@ import ./rules/outcomes
 
 const leaving_question = "Leave before dusk?"
 
-pub live number: Int = requested() else 1
+pub type VaultNumber = Int where 1 <= it <= 4_294_967_295
 
-fn requested() -> Int? {
-  wanted = try u32.of(try (try router.query("vault")).to_int())
-  if wanted >= 1 { wanted } else { none }
-}
+pub live number: VaultNumber = requested() else 1
 
-pub action go_to(next: Int) {
+fn requested() -> VaultNumber? { VaultNumber.of(try (try router.query("vault")).to_int()) }
+
+pub action go_to(next: VaultNumber) {
   skip if running
 
   if await game.may_give_up(leaving_question, "Leave") { router.push("/?vault={next}") }
