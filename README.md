@@ -23,7 +23,7 @@ The picture is never taller than the window. A finger on it moves glass and neve
 
 Where the picture is under 600 pixels wide, as on a phone, its text is set larger and the rack has no labels. A caption shrinks to the candles that a reader has and needs, as in "12/20", or to "60 candles" under an empty alcove. The cards keep the full words.
 
-A vault's number seeds its alcoves, readers, clouds and slipping, so `/?vault=7` is the same for everyone. Anything but a number from 1 to 4294967295 opens vault 1.
+A vault's number seeds its alcoves, readers, clouds and slipping, so `/?vault=7` is the same for everyone. Anything but a number from 1 to 4294967295 opens vault 1, and the buttons stop at those two ends.
 
 The page asks before you start a day or a week over, or leave or reload in the middle of a day. While a question is open, the sun stands still, and no key runs the day or moves a glass. Any answer but yes leaves everything as it was, with a day that had begun paused. That goes for the browser's questions at Back, Forward and a reload too.
 

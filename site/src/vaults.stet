@@ -42,12 +42,15 @@ pub view LeavingGuard() {
 }
 
 pub view VaultPicker() {
+  live previous = VaultNumber.of(@number - 1)
+  live next = VaultNumber.of(@number + 1)
+
   <nav class="vaults" aria-label="Vaults">
     <button
       class="ghost icon"
       aria-label="Previous vault"
-      disabled={@number == 1}
-      on.click={go_to(@number - 1)}
+      disabled={@previous is none}
+      on.click={if @previous is some(vault) { go_to(vault) }}
     >
       <Icon name={icons.chevron_left}/>
     </button>
@@ -63,7 +66,8 @@ pub view VaultPicker() {
     </p>
     <button
       class.primary={game.phase == :dusk and game.next_weekday == :monday}
-      on.click={go_to(@number + 1)}
+      disabled={@next is none}
+      on.click={if @next is some(vault) { go_to(vault) }}
     >
       "Next vault" <Icon name={icons.chevron_right}/>
     </button>
