@@ -9,6 +9,8 @@ Record is Json
 live saved = storage.slot("records", List<Record>())
 
 pub fn best(vault: Int) -> Int? {
+  claim if result is some(books) { 0 <= books <= 18 }
+
   @saved.value.first_where(record => record.vault == vault)?.books
 }
 
@@ -26,6 +28,9 @@ WeekRecord is Json
 live week_records = storage.slot("week-records", List<WeekRecord>())
 
 pub fn best_week(vault: Int) -> Outcome? {
+  claim if result is some(:short(books)) { 0 <= books <= 35 }
+  claim if result is some(:full(_, at)) { 0 <= at <= 180_000 }
+
   @week_records.value.first_where(record => record.vault == vault)?.outcome
 }
 

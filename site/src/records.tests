@@ -1,5 +1,6 @@
 import test_tabs { BrowserTab, css }
-import ./helpers { open_vault, play_short_monday }
+import ./helpers { one_book_to_go, open_saved, open_vault, play_dark_day, play_short_monday }
+import ./rules/weeks { SavedWeek }
 
 with test_tabs
 
@@ -14,4 +15,59 @@ test "a best of 99 books counts as none, and the next day's tally replaces it" {
   expect bests(tab) == ["No tally yet"] and bests(second_vault) == ["Best: 7 books"]
   play_short_monday(tab)
   expect bests(tab) == ["Best: 1 book"] and bests(second_vault) == ["Best: 7 books"]
+}
+
+// Saves vault 1's best day and week, given as JSON, between sound ones of vaults 2 and 3.
+fn save_bests(tab: BrowserTab, books: Str, outcome: Str) {
+  days = `[{"vault":2,"books":7},{"vault":1,"books":?},{"vault":3,"books":18}]`
+  weeks = `[{"vault":2,"outcome":{"short":0}},{"vault":1,"outcome":?},`
+    + `{"vault":3,"outcome":{"full":["friday",180000]}}]`
+  tab.store(:local, "records", days.replace("?", books))
+  tab.store(:local, "week-records", weeks.replace("?", outcome))
+  tab.reload()
+}
+
+fn expect_others_stay(tab: BrowserTab) {
+  tab.click("Next vault")
+  expect bests(tab) == ["Best: 7 books", "Best week: 0 of 36"]
+  tab.click("Next vault")
+  expect bests(tab) == ["Best: 18 books", "Best week: Friday 6:00 pm"]
+}
+
+test "a best day is believed just when a day could give it, and no other best goes with it" {
+  tab = open_vault()
+  books = each("-1", "0", "18", "19", "2.5", "99999999999999999999", `"moths"`)
+  save_bests(tab, books, `{"short":35}`)
+  day = if books is "0" | "18" { "Best: {books} books" } else { "No tally yet" }
+  expect bests(tab) == [day, "Best week: 35 of 36"]
+  expect_others_stay(tab)
+}
+
+test "a best week is believed just when it's in range, and no other best goes with it" {
+  tab = open_vault()
+  outcome = each(
+    `{"short":-1}`,
+    `{"short":36}`,
+    `{"full":["thursday",-1]}`,
+    `{"full":["thursday",180001]}`,
+    `{"full":["sunday",0]}`,
+    "null",
+  )
+  save_bests(tab, "3", outcome)
+  expect bests(tab) == ["Best: 3 books"]
+  expect_others_stay(tab)
+  tab.visit("/")
+  save_bests(tab, "3", `{"full":["thursday",0]}`)
+  expect bests(tab) == ["Best: 3 books", "Best week: Thursday 6:00 am"]
+}
+
+test "a week's end replaces damaged bests with lower real ones, and leaves other vaults' alone" {
+  set_time_limit(3m)
+  tab = open_saved(SavedWeek { ..one_book_to_go(), days_played: 4 })
+  save_bests(tab, "19", each(`{"short":36}`, `{"full":["thursday",180001]}`))
+  tab.set_frame_rate(4)
+  play_dark_day(tab)
+  tab.reload()
+  expect bests(tab) == ["Best: 0 books", "Best week: 35 of 36"]
+  expect_others_stay(tab)
 }
