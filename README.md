@@ -39,7 +39,7 @@ The page asks before you start a day or a week over, or leave or reload in the m
 
 **Dusk** comes at 6 pm or after closing time, or at once when all the day's readers have finished, which ranks "A second sun". Its tally, pages read, picture and percentages cover that day alone. The picture's light and the percentages stop at 6 pm, though its piles and caption count every book. Begun books are listed with their whole progress, even if nobody opened them that day.
 
-**The week ends** with the 36th book, or at Friday's dusk, and its result then comes first and largest, above the day's tally. Each vault keeps its best day's tally, and its best week that has ended: more books win, and between two full weeks the earlier finish does, with all of closing time counted as 6:00 pm. "Start the week over" is offered at midweek dusks, and from Tuesday at dawn and in a pause. It keeps both bests. Its question names the saved week as a reload would show it, as in "Thursday · 35 of 36 this week", even if this tab is behind. If that week changes while the question is open, a yes throws nothing away, and the question comes again with the new figures.
+**The week ends** with the 36th book, or at Friday's dusk, and its result then comes first and largest, above the day's tally. Each vault keeps its best day's tally, and its best week that has ended: more books win, and between two full weeks the earlier finish does, with all of closing time counted as 6:00 pm. A saved best counts as none if it's a day outside 0 to 18 books, a short week outside 0 to 35, or a finish outside the day. The next real result replaces it, and other bests stay. "Start the week over" is offered at midweek dusks, and from Tuesday at dawn and in a pause. It keeps both bests. Its question names the saved week as a reload would show it, as in "Thursday · 35 of 36 this week", even if this tab is behind. If that week changes while the question is open, a yes throws nothing away, and the question comes again with the new figures.
 
 **Saving.** The browser saves each vault's week at every dusk. Reloading, coming back or starting the day over gives the morning of the first day that hasn't reached dusk, or a new Monday if the week has ended or can't be read.
 
@@ -97,6 +97,8 @@ The proofs hold however the glass is arranged. They share three gaps:
 **A day is kept only if it began from the saved morning.** It's proved that dusk saves a day just when it began from the week that's found for its vault, and otherwise saves nothing. Other vaults' weeks are left alone, and a week loses nothing by being put in its saved form. Finding the right week to go on from is only tested. So are writing to the browser, reading it back, what two real tabs do, that a dawn follows the saved week, and that a day which can't be kept says so.
 
 **No button throws away a day or a week until you've said yes.** It's proved that in the middle of a day, a button starts it over or opens another vault only after a yes, and that "Start the week over" always needs one. The day can't be resumed while that question is open. A yes throws away a week only if the one that's found saved is still the one that was asked about, and leaves other vaults' alone. It's only tested that the question's words name that week, that a yes acts, that a no loses nothing, that the clock and the keys stop for the question, and that the browser asks at Back, Forward or a reload, and staying pauses.
+
+**A best is in range.** It's proved that a best day has 0 to 18 books, a best week that fell short has 0 to 35, and a finish is within the day, whatever the browser holds. It's only tested that real bests are believed, and damaged ones replaced.
 
 ### The rest
 

@@ -1,18 +1,11 @@
 // Each vault's week as of its last dusk, in this browser.
-import json { RawJson }
 import storage
 import ./rules/daylight { Day }
 import ./rules/diary
 import ./rules/weeks { SavedWeek, Week }
+import ./saved_lists { read_each }
 
-live saved = storage.slot("weeks", List<SavedWeek>(), from_text: read_each)
-
-// One week that can't be read doesn't take the other vaults' with it. If none can, this gives an
-// empty list, since with none the slot would go on showing weeks that a reload wouldn't.
-fn read_each(text: Str) -> List<SavedWeek>? {
-  parts = json.try_decode<List<RawJson>>(text) else []
-  parts.filter_map(part => json.try_decode<SavedWeek>(part.text()))
-}
+live saved = storage.slot("weeks", List<SavedWeek>(), from_text: read_each<SavedWeek>)
 
 pub fn latest(vault: Int) -> Week { diary.latest(@saved.value, vault) }
 pub fn upcoming(vault: Int) -> Week { diary.upcoming(@saved.value, vault) }

@@ -1,3 +1,4 @@
+import json
 import test_tabs { BrowserTab, css, wait }
 import ./helpers {
   after_short_monday, card, dawn_beam, drag, finish_two_books, first_mirror, first_pane, point_to,

@@ -2,6 +2,7 @@
 import json { Json }
 import random
 import ./daylight { Day }
+import ./masonry { alcove_count }
 import ./outcomes { Outcome }
 import ./reading { Reader, Ticket }
 import ./roster { reader_count }
@@ -10,6 +11,7 @@ import ./weather
 import ./weekdays { Weekday, day_count }
 
 const readers_to_an_alcove_each_day = 3
+pub const most_books_in_a_day = alcove_count * readers_to_an_alcove_each_day
 
 pub type Bookmark = unfinished(time_read: Int) | finished(on: Weekday, at: Time)
 pub Bookmark is Json
