@@ -48,8 +48,10 @@ The page asks before you start a day or a week over, or leave or reload in the m
 ## Limits
 
 - A day isn't saved until its dusk, and doesn't outlast a reload before then.
-- A browser can't lock its storage, so if two tabs reach dusk within a few milliseconds, both may say that their day was kept. Only one is, and it's kept whole.
+- A browser can't lock its storage, so two dusks within a few milliseconds can lose one day, even in different vaults. Both tabs may say that their day was kept. Only one is, and it's kept whole.
+- A day of under half a second may have no ray in its picture.
 - If the browser's storage is full or refused, the page says so, and the week lasts only until its tab is closed or reloaded.
+- A damaged best that's within the ranges above is believed, even if it's a full week by Monday.
 - Nothing is asked before you leave the dawn's glass, or an unsaved picture at dusk. "On to Tuesday" and "Play again" act at once.
 - Closing time's three seconds are the game's own. A browser that draws under four frames a second slows them, as it does the rest of the day.
 - Crowded glass may lose light, by the limits under "Only spent light vanishes".
@@ -116,7 +118,7 @@ No test listens to the chime, or judges the color of a glow or the shape of a cl
 
 ## The code
 
-In site/src, rules/ has the plain types and functions, with the claims. Start at daylight.stet, and then optics.stet, weeks.stet and diary.stet. game.stet holds the day and its clock, saved_weeks.stet and records.stet what the browser keeps, and hand.stet and keys.stet take the input. scene/ draws the day, and dusk/ its end. The scripts in test/ drive a real Chromium, for what the page tests' browser can't do.
+In site/src, rules/ has the plain types and functions, with the claims. Start at daylight.stet, and then optics.stet, weeks.stet and diary.stet. game.stet holds the day and its clock, news.stet the announcements, saved_weeks.stet and records.stet what the browser keeps, and hand.stet and keys.stet take the input. scene/ draws the day, and dusk/ its end. The scripts in test/ drive a real Chromium, for what the page tests' browser can't do.
 
 A method that's added to `Day` has to prove that it loses no page, and that after 6 pm it changes nothing for anyone who isn't on their last pages. A new button has to ask first if it goes through `game.start_over`, `router.push` or `diary.forget`, but the claims don't cover one that goes around them. Every dusk checks that the day has its week's books, with no page lost.
 
