@@ -108,6 +108,12 @@ p { margin: 0; }
 h1 { flex: 1; margin: 0; color: var(--sunlight); font-size: 2.1rem; font-weight: 500; line-height: 1; }
 h1 span { color: var(--ink); font-size: 1.15rem; font-style: italic; }
 
+/* A touch screen has larger news and buttons, which on a short one would meet at Pause. */
+@media (max-height: 36rem) {
+  .toasts { --toasts-inset: auto 0.75rem 0.5rem auto; }
+  .toast { padding-block: 0.3rem; font-size: 0.875rem; }
+}
+
 /* On a phone that's held sideways, a tip mustn't hide the whole hall. */
 @media (max-height: 32rem) {
   .notice { max-width: 14rem; padding: 0.4rem 0.6rem; font-size: 0.9rem; }
@@ -123,7 +129,7 @@ h1 span { color: var(--ink); font-size: 1.15rem; font-style: italic; }
   }
   h1 { font-size: 1.6rem; }
   h1 span { font-size: 1rem; }
-  .toasts { --toasts-inset: auto 0.75rem 0.5rem auto; width: 17rem; }
+  .toasts { width: 17rem; }
 }
 
 /* In a tall or narrow window, the ledger goes below the picture. A drag on the picture doesn't

@@ -1,5 +1,5 @@
-import test_tabs { BrowserTab, css, wait }
-import ./helpers { drag, first_mirror, first_pane, open_saved, position }
+import test_tabs { BrowserTab, css, open_blank_tab, wait }
+import ./helpers { drag, first_mirror, first_pane, load, open_saved, position }
 import ./rules/daylight { Day }
 import ./rules/geometry { point }
 import ./rules/weeks { Bookmark, SavedWeek, Week }
@@ -75,6 +75,22 @@ test "four books that are finished together each show for three seconds, clear o
     "Wim finished A History of Moths. ×",
   ]
   expect shown.values() == [3s, 3s, 3s, 3s]
+}
+
+test "on a touch screen, where everything is larger, the news is clear of Pause too" {
+  set_time_limit(2m)
+  tab = open_blank_tab()
+  tab.add_touch_screen()
+  tab.visit("/")
+  load(tab, tuesday_with([("Wim", 200), ("Vesna", 200)]))
+  light_four(tab)
+  tab.tap("Begin")
+  wait(1s)
+  for (width, height) in [(375, 553), (320, 553), (568, 320), (568, 260), (667, 331)] {
+    tab.resize(width, height)
+    news = tab.bounding_boxes(css(".toast"))
+    expect news.size == 2 and not news.any(toast => toast.overlaps(tab.bounding_box("Pause")))
+  }
 }
 
 test "a pointer that rests on the news doesn't hold back the rest, or pile it over Pause" {
