@@ -1,7 +1,7 @@
-import test_tabs { BrowserTab, css, open_blank_tab, wait }
+import test_tabs { BrowserTab, css, wait }
 import ./helpers {
-  after_short_monday, drag, finish_two_books, first_mirror, first_pane, lines_of, load, open_saved,
-  open_vault, play_dark_day, quills_globe,
+  after_short_monday, drag, finish_two_books, first_mirror, first_pane, lines_of,
+  open_on_touch_screen, open_saved, open_vault, play_dark_day, quills_globe,
 }
 import ./rules/geometry { point }
 
@@ -154,11 +154,8 @@ fn swipe_to(tab: BrowserTab, target: Str, width: F64, height: F64) {
 test "a small phone that's held sideways can be played by finger alone" {
   set_time_limit(2m)
   (width, height) = each((568, 320), (592, 336), (608, 360), (568, 260), (480, 320))
-  tab = open_blank_tab()
-  tab.add_touch_screen()
+  tab = open_on_touch_screen(after_short_monday())
   tab.resize(width, height)
-  tab.visit("/")
-  load(tab, after_short_monday())
   title = tab.bounding_box(css("h1"))
   tab.finger_down(css("h1"), 20.0, title.height - 1.0)
   tab.finger_move(css("h1"), 20.0, 1.0 - title.y)
@@ -183,7 +180,7 @@ test "a small phone that's held sideways can be played by finger alone" {
 
 test "a dusk fits the narrow ledger of a small phone that's held sideways" {
   set_time_limit(3m)
-  tab = open_saved(after_short_monday())
+  tab = open_on_touch_screen(after_short_monday())
   tab.resize(560, 260)
   play_dark_day(tab)
   expect tab.is_visible("On to Wednesday") and tab.bounding_box(css("#print")).height <= 260.0

@@ -1,6 +1,6 @@
 // Steps and questions that the page tests share.
 import json
-import test_tabs { BrowserTab, css, open_tab, wait }
+import test_tabs { BrowserTab, css, open_blank_tab, open_tab, wait }
 import ./rules/geometry { Vector, point }
 import ./rules/keeper
 import ./rules/weekdays { Weekday }
@@ -117,6 +117,15 @@ pub fn load(tab: BrowserTab, week: SavedWeek) {
 // Opens vault 1 in a browser that has saved this week.
 pub fn open_saved(week: SavedWeek) -> BrowserTab {
   tab = open_vault()
+  load(tab, week)
+  tab
+}
+
+// The look has larger buttons and news there.
+pub fn open_on_touch_screen(week: SavedWeek) -> BrowserTab {
+  tab = open_blank_tab()
+  tab.add_touch_screen()
+  tab.visit("/")
   load(tab, week)
   tab
 }

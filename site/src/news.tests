@@ -1,5 +1,5 @@
-import test_tabs { BrowserTab, css, open_blank_tab, wait }
-import ./helpers { drag, first_mirror, first_pane, load, open_saved, position }
+import test_tabs { BrowserTab, css, wait }
+import ./helpers { drag, first_mirror, first_pane, open_on_touch_screen, open_saved, position }
 import ./rules/daylight { Day }
 import ./rules/geometry { point }
 import ./rules/weeks { Bookmark, SavedWeek, Week }
@@ -79,10 +79,7 @@ test "four books that are finished together each show for three seconds, clear o
 
 test "on a touch screen, where everything is larger, the news is clear of Pause too" {
   set_time_limit(2m)
-  tab = open_blank_tab()
-  tab.add_touch_screen()
-  tab.visit("/")
-  load(tab, tuesday_with([("Wim", 200), ("Vesna", 200)]))
+  tab = open_on_touch_screen(tuesday_with([("Wim", 200), ("Vesna", 200)]))
   light_four(tab)
   tab.tap("Begin")
   wait(1s)
