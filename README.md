@@ -54,6 +54,7 @@ The page asks before you start a day or a week over, or leave or reload in the m
 - A damaged best that's within the ranges above is believed, even if it's a full week by Monday.
 - Nothing is asked before you leave the dawn's glass, or an unsaved picture at dusk. "On to Tuesday" and "Play again" act at once.
 - Closing time's three seconds are the game's own. A browser that draws under four frames a second slows them, as it does the rest of the day.
+- A finger on the picture never scrolls or zooms, so there's nowhere to swipe if you pinch in from outside it until it fills the screen.
 - Crowded glass may lose light, by the limits under "Only spent light vanishes".
 - The vault's text is under 10 screen pixels in a picture that's under 360 wide. Between 600 and about 830, its smallest words are too.
 - The ledger doesn't list finished titles by day. Each is announced for three seconds, two at a time with the rest waiting their turn. A title also shows when a mouse rests on the shelf, and is listed at dusk.
