@@ -101,7 +101,7 @@ The proofs hold however the glass is arranged. They share three gaps:
 
 **No button throws away a day or a week until you've said yes.** It's proved that in the middle of a day, a button starts it over or opens another vault only after a yes, and that "Start the week over" always needs one. The day can't be resumed while that question is open. A yes throws away a week only if the one that's found saved is still the one that was asked about, and leaves other vaults' alone. It's only tested that the question's words name that week, that a yes acts, that a no loses nothing, that the clock and the keys stop for the question, and that the browser asks at Back, Forward or a reload, and staying pauses.
 
-**A best is in range.** It's proved that a best day has 0 to 18 books, a best week that fell short has 0 to 35, and a finish is within the day, whatever the browser holds. It's only tested that real bests are believed, and damaged ones replaced.
+**A best is in range.** It's proved that a best day has 0 to 18 books, and a best week that fell short has 0 to 35, whatever the browser holds. A finish outside the day is refused as it's read. It's only tested that real bests are believed, and damaged ones replaced.
 
 ### The rest
 

@@ -40,7 +40,6 @@ live week_records =
 
 pub fn best_week(vault: Int) -> Outcome? {
   claim if result is some(:short(books)) { 0 <= books <= 35 }
-  claim if result is some(:full(_, at)) { 0 <= at <= 180_000 }
 
   @week_records.value.first_where(record => record.counts_for(vault))?.outcome
 }
