@@ -1,4 +1,4 @@
-import test_tabs { css, open_blank_tab, wait }
+import test_tabs { BrowserTab, css, open_blank_tab, wait }
 import ./helpers {
   dawn_beam, drag, first_mirror, first_pane, light_both, open_vault, point_to, position,
   quills_globe, wims_globe,
@@ -27,6 +27,25 @@ test "a pane gives half to each of two readers, and then the day begins" {
   tab = open_vault()
   light_both(tab)
   expect tab.texts(css(".plaque")) == ["Reading by 30 candles", "Reading by 30 candles"]
+  expect tab.is_visible("Pause")
+}
+
+// Lights both readers, but doesn't let go of the last drag.
+fn hold_beam_on_quill(tab: BrowserTab) {
+  drag(tab, dawn_beam, wims_globe)
+  drag(tab, first_pane, point(522.0, 185.0))
+  point_to(tab, point(452.0, 162.0))
+  tab.pointer_down()
+  point_to(tab, quills_globe)
+}
+
+test "the day doesn't begin until the drag that lights the second reader is let go" {
+  tab = open_vault()
+  hold_beam_on_quill(tab)
+  wait(5s)
+  expect tab.texts(css(".clock")) == ["6:00 am"]
+  expect tab.is_visible("Both can read. Let go, and the day begins.")
+  tab.pointer_up()
   expect tab.is_visible("Pause")
 }
 
@@ -64,11 +83,7 @@ test "glass can't be moved in a pause, which also ends a drag" {
 
 test "the sun waits for the help, even if the drag that begins the day ends behind it" {
   tab = open_vault()
-  drag(tab, dawn_beam, wims_globe)
-  drag(tab, first_pane, point(522.0, 185.0))
-  point_to(tab, point(452.0, 162.0))
-  tab.pointer_down()
-  point_to(tab, quills_globe)
+  hold_beam_on_quill(tab)
   tab.press("?")
   tab.pointer_up()
   wait(5s)

@@ -139,6 +139,13 @@ pub fn one_book_to_go() -> SavedWeek {
   SavedWeek { vault: 1, days_played: 3, bookmarks }
 }
 
+// The same on Friday, when Oren has read this many of his 204 pages.
+pub fn last_friday(pages: Int) -> SavedWeek {
+  var friday = SavedWeek { ..one_book_to_go(), days_played: 4 }
+  friday.bookmarks[30] = :unfinished(100 * pages)
+  friday
+}
+
 // Lights the reader in Wim's alcove from dawn, and keeps them lit for 19 seconds.
 pub fn begin_with_wims_alcove(tab: BrowserTab) {
   drag(tab, dawn_beam, wims_globe)

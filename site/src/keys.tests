@@ -47,3 +47,23 @@ test "the sun waits while the help is open, whatever is pressed" {
   tab.click("Back to the vault")
   expect tab.is_visible("6:00 am") and tab.is_visible("The sun stands still.")
 }
+
+test "holding P down counts as one press" {
+  tab = open_vault()
+  tab.key_down("p")
+  for _ in 0..3 { tab.key_repeat("p") }
+  tab.key_up("p")
+  expect tab.is_visible("Pause")
+  tab.press("p")
+  expect tab.is_visible("Resume")
+}
+
+test "the help lists the eleven commands in order" {
+  tab = open_vault()
+  tab.click("How to play")
+  tab.click("Play by keyboard")
+  expect tab.texts(css("details dt")) == [
+    "Move it left", "Move it right", "Move it up", "Move it down", "Turn it left", "Turn it right",
+    "Swing it left", "Swing it right", "Put it away", "Pause or go on", "Show this help",
+  ]
+}

@@ -1,10 +1,53 @@
-import test_tabs { BrowserTab, css }
-import ./helpers { one_book_to_go, open_saved, open_vault, play_dark_day, play_short_monday }
+import test_tabs { BrowserTab, css, wait }
+import ./helpers {
+  dawn_beam, drag, last_friday, one_book_to_go, open_saved, open_vault, play_dark_day,
+  play_short_monday, wims_globe,
+}
 import ./rules/weeks { SavedWeek }
 
 with test_tabs
 
 fn bests(tab: BrowserTab) -> List<Text> { tab.texts(css(".vaults small")) }
+
+// Friday's dawn, with one page of the week left to read, and low bests.
+fn open_with_one_page_to_go() -> BrowserTab {
+  tab = open_saved(last_friday(203))
+  tab.store(:local, "records", `[{"vault":1,"books":0}]`)
+  tab.store(:local, "week-records", `[{"vault":1,"outcome":{"short":31}}]`)
+  expect bests(tab) == ["Best: 0 books", "Best week: 31 of 36"]
+  tab
+}
+
+fn read_last_page(tab: BrowserTab) {
+  drag(tab, dawn_beam, wims_globe)
+  tab.click("Begin")
+  wait(1s)
+  expect tab.is_visible("A second sun · 1 page read")
+}
+
+test "a week that falls short by less replaces the best" {
+  set_time_limit(3m)
+  tab = open_with_one_page_to_go()
+  play_dark_day(tab)
+  tab.reload()
+  expect bests(tab) == ["Best: 0 books", "Best week: 35 of 36"]
+}
+
+test "a better day and a full week replace both bests" {
+  tab = open_with_one_page_to_go()
+  read_last_page(tab)
+  tab.reload()
+  expect bests(tab) == ["Best: 1 book", "Best week: Friday 6:00 am"]
+}
+
+test "an earlier finish replaces the best week" {
+  tab = open_saved(SavedWeek { ..last_friday(203), days_played: 3 })
+  tab.store(:local, "week-records", `[{"vault":1,"outcome":{"full":["friday",7500]}}]`)
+  expect tab.is_visible("Best week: Friday 6:30 am")
+  read_last_page(tab)
+  tab.reload()
+  expect tab.is_visible("Best week: Thursday 6:00 am")
+}
 
 test "a best of 99 books counts as none, and the next day's tally replaces it" {
   set_time_limit(3m)

@@ -1,5 +1,6 @@
 import test_tabs { BrowserTab, css, wait }
-import ./helpers { open_vault }
+import ./helpers { card, load, open_vault, queue }
+import ./rules/weeks { Bookmark, SavedWeek }
 
 with test_tabs
 
@@ -16,6 +17,41 @@ test "a vault's address gives anyone the same vault, and Back returns to the las
   expect layout(open_vault("/?vault=2")) == layout(tab)
   tab.back()
   expect layout(tab) == first
+}
+
+// The vault's Tuesday, when the first so many books on its list are finished and no other is begun.
+fn open_tuesday(vault: Int, books: Int) -> BrowserTab {
+  bookmarks = List.filled_by(36, i => {
+    if i < books { Bookmark.finished(:monday, 170_000) } else { Bookmark.unfinished(0) }
+  })
+
+  tab = open_vault("/?vault={vault}")
+  load(tab, SavedWeek { vault, days_played: 1, bookmarks })
+  tab
+}
+
+fn expect_needs(tab: BrowserTab, needs: [Int]) {
+  expect tab.texts(css(".light-level")) == needs.map(candles => "Needs {candles} candles")
+}
+
+test "vault 2 has the readers and clouds that it has always had" {
+  tab = open_tuesday(2, 0)
+  expect tab.is_visible("Forecast: 1 cloudy hour, at 12 pm.")
+  expect tab.texts(css(".desks strong")) == ["Quill", "Yara", "Sanne", "Basil", "Rumi", "Farid"]
+  expect_needs(tab, [20, 20, 20, 30, 15, 20])
+  expect card(tab, 0)[1..3] == ["The Ninth Stair", "0 of 160 pages"]
+  expect queue(tab, 0)[1] == "Next: Imani, 30 candles"
+}
+
+test "the last vault has the later readers and clouds that it has always had" {
+  tab = open_tuesday(4_294_967_295, 18)
+  expect tab.is_visible("Forecast: 1 cloudy hour, at 1 pm.")
+  expect tab.texts(css(".desks strong")) == ["Xena", "Freya", "Ulla", "Kofi", "Teo", "Zeno"]
+  expect_needs(tab, [20, 35, 30, 40, 30, 25])
+  expect List.filled_by(6, alcove => card(tab, alcove)[2])
+    == [168, 220, 172, 224, 164, 176].map(pages => "0 of {pages} pages")
+  expect tab.texts(css(".to-go")) == List<Text>.filled(6, "3 to go")
+  expect card(tab, 0)[1] == "A Book of Knots"
 }
 
 test "an address that names no vault opens the first" {

@@ -9,6 +9,15 @@ with test_tabs
 expect [0, 3, 4, 17, 18].map(books => "{rank(books == 18, books)}")
   == ["Friend of the moths", "Candle stub", "Lamplighter", "Bringer of noon", "A second sun"]
 
+expect [6, 7, 10, 11, 14, 15].map(books => "{rank(false, books)}") == [
+  "Lamplighter",
+  "Keeper of mirrors",
+  "Keeper of mirrors",
+  "Master of the shaft",
+  "Master of the shaft",
+  "Bringer of noon",
+]
+
 test "the tally lists a finished book and a begun one, and the next morning clears it" {
   set_time_limit(3m)
   tab = open_vault()

@@ -1,3 +1,5 @@
+import codec
+import sha256
 import ./keeper { short_monday, tend, wait_for_dusk }
 import ./masonry { AlcoveId }
 
@@ -24,6 +26,27 @@ test "a week's Monday is the day that the vault has always had" (seed: u16) {
 // A saved week means nothing unless its vault's list stays the same.
 expect Week(1).entries.filter(entry => entry.ticket.alcove.id == 0).map(entry => entry.ticket.name)
   == ["Wim", "Hugo", "Yara", "Xena", "Dalia", "Oren"]
+
+// All that a vault's number decides, written out.
+fn describe(seed: Int) -> Text {
+  week = Week(seed)
+  day = week.morning()
+  alcoves = day.vault.alcoves.map(it => "{it.id} {it.globe_depth} {it.ledge}")
+  pier = "{day.vault.pier_top.x} {day.vault.pier_top.y}"
+  glasses = day.glasses.map(it => "{it.id} {it.silvering.name} {it.slip.to_fixed(12)} {it.angle}")
+  readers = week.entries.map(entry => entry.ticket).map(it => {
+    "{it.name} {it.book.title} {it.book.pages} {it.candles} {it.alcove.id} {it.due} {it.hue}"
+  })
+
+  clouds = Weekday.all.map(weekday => weather.forecast(seed, weekday).words())
+  (alcoves + [pier] + glasses + readers + clouds).join("\n")
+}
+
+test "a hundred vaults and the last one have the alcoves, glass, readers and clouds they always had" {
+  vaults = List.filled_by(100, i => i + 1) + [4_294_967_295]
+  expect codec.hex(sha256.sha256(vaults.map(seed => describe(seed)).join("\n")))
+    == "8a9723cae8dcabb89285dfd0ba16d96c7d49342a538a406ffcb8c77d3b07a317"
+}
 
 test "on Tuesday, each alcove's first unfinished reader is seated, with all that they'd read" {
   week = Week(1).after(short_monday())
