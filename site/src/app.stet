@@ -3,6 +3,7 @@ import router
 import widgets/dialog
 import widgets/toasts
 import ./chime { SoundButton }
+import ./clock
 import ./dusk/print { Print }
 import ./dusk/tally { Tally }
 import ./game
@@ -29,6 +30,10 @@ claim never uses game.start_over except [game.give_up, game.follow_address, game
 claim before saved_weeks.forget(_) { dialog.confirm returned true }
 claim before saved_weeks.forget(week) { game.may_forget(week, _) returned true }
 claim never uses diary.forget except [saved_weeks.forget, diary.keep]
+
+// Only the clock moves the day on, or ends it.
+claim never uses game.advance except [clock.keep_time]
+claim never uses game.end_day except [clock.keep_time]
 
 view Page() {
   <main class="dark" on.keydown={keys.press(event)}>

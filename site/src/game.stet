@@ -1,11 +1,9 @@
-// The day that's being played, and the clock that drives it.
+// The day that's being played.
 import widgets/dialog
-import ./chime
+import ./dusk/evenings { Evening }
 import ./hand
 import ./help
 import ./keys
-import ./news
-import ./records
 import ./rules/advice
 import ./rules/daylight { Day }
 import ./rules/desks { survey }
@@ -17,13 +15,7 @@ import ./vaults
 // At dawn the sun waits, so that the keeper can set out the glass.
 pub type Phase = dawn | running | paused | dusk
 
-// If the browser stalls, the day skips no more than this many milliseconds.
-const longest_step = 250
-
 pub const cost_of_giving_up = "Today's books won't be counted."
-
-// `week` is the saved week, which lacks the day if it had changed since dawn.
-pub data Evening { week: Week, is_day_kept: Bool }
 
 // The week as it stood at this day's dawn.
 pub var week = saved_weeks.upcoming(vaults.number)
@@ -190,7 +182,8 @@ pub fn toggle_pause() {
   if @phase == :running { pause() } else { run() }
 }
 
-fn pass_time(milliseconds: Size) {
+// Lets one of the clock's steps pass, and adds its light to the picture at dusk.
+pub fn advance(milliseconds: Size) {
   proved require @day.is_one_step(milliseconds)
   claim daylight.keeps_progress(@day.readers, old @day.readers)
   claim @day.age() == min(old @day.age() + milliseconds, 183_000)
@@ -200,60 +193,4 @@ fn pass_time(milliseconds: Size) {
   @exposure.record(shining, start, @day.time)
 }
 
-fn pass_frame(milliseconds: Size) {
-  // All of a frame counts, so that cutting it doesn't make dusk later.
-  claim @day.is_over() or @day.age() == old @day.age() + milliseconds
-
-  // A frame is cut at a cloud's edge, so that nobody reads into the cloud by the clear sun's light.
-  // It's cut at 6 pm too, so that the rest of it counts toward closing time.
-  var left = milliseconds
-  while left > 0 and not @day.is_over() {
-    invariant @day.is_over() or @day.age() + left == old @day.age() + milliseconds
-
-    steady = @day.steady_for(left)
-    pass_time(steady)
-    left -= steady
-  }
-}
-
-fn step(milliseconds: Size) {
-  already_finished = @tally.size
-  pass_frame(milliseconds)
-
-  for place, reader in @tally {
-    if place < already_finished { continue }
-    news.announce(reader)
-    chime.ring(place)
-  }
-}
-
-task keep_time {
-  run while @phase == :running
-
-  saved_weeks.read_again()
-  var last_frame = (await Window.next_frame()).round()
-  while not @day.is_over() {
-    now = (await Window.next_frame()).round()
-    step((now - last_frame).to_int_clamped(0, longest_step))
-    last_frame = now
-  }
-
-  end_day()
-}
-
-fn end_day() {
-  is_day_kept = saved_weeks.keep(@week, @day)
-  saved = saved_weeks.latest(@week.seed)
-  (@phase, @evening) = (:dusk, Evening { week: saved, is_day_kept })
-  if not is_day_kept { return }
-
-  records.enter(saved.seed, @tally.size)
-  if saved.outcome() is some(outcome) { records.enter_week(saved.seed, outcome) }
-}
-
-task pause_when_hidden {
-  loop {
-    await Window.wait_for(["visibilitychange"])
-    pause()
-  }
-}
+pub fn end_day(evening: Evening) { (@phase, @evening) = (:dusk, evening) }

@@ -2,11 +2,12 @@
 import fields
 import icons { Icon }
 import extra/data_table
-import ../game { Evening }
+import ../game
 import ../rules/reading { Reader }
 import ../rules/sun
 import ../shelf { Shelf }
 import ../vaults
+import ./evenings { Evening }
 import ./print
 import ./week { WeekSoFar }
 
