@@ -10,13 +10,15 @@ import ./game
 import ./help { Help }
 import ./keys
 import ./ledger { Ledger }
+import ./mornings
+import ./questions
 import ./rules/diary
 import ./saved_weeks
 import ./scene/stage { Stage }
 import ./vaults { LeavingGuard, VaultPicker }
 
 // No button starts a day in progress over, or leaves its vault, until the keeper has said yes.
-claim before game.give_up() {
+claim before mornings.load_for_button() {
   dialog.confirm returned true or game.is_in_progress returned false
 }
 
@@ -24,11 +26,18 @@ claim before router.push(_) {
   dialog.confirm returned true or game.is_in_progress returned false
 }
 
-claim never uses game.start_over except [game.give_up, game.follow_address, game.renew_dawn]
+// Only two other things replace the day. One is a new address, which vaults.stet has asked about.
+// The other is a change to the saved week, which is proved to replace nothing but a dawn.
+claim never uses game.load_morning except [
+  mornings.load_for_button,
+  mornings.follow_address,
+  mornings.follow_saved_week,
+]
 
-// Nor does any throw away a saved week. Its only other change is a dusk that carries it on.
+// No button throws away a saved week without a yes. Its only other change is a dusk that carries
+// it on.
 claim before saved_weeks.forget(_) { dialog.confirm returned true }
-claim before saved_weeks.forget(week) { game.may_forget(week, _) returned true }
+claim before saved_weeks.forget(week) { questions.may_forget_week(week, _) returned true }
 claim never uses diary.forget except [saved_weeks.forget, diary.keep]
 
 // Only the clock moves the day on, or ends it.
@@ -49,7 +58,7 @@ view Page() {
       } else {
         <Stage/>
       }
-      if game.phase is :running | :paused and game.is_out_of_date {
+      if game.is_in_progress() and mornings.is_out_of_date {
         <p class="alert warning" role="alert">
           "This day won't be kept: the saved week has changed since its dawn."
         </p>
@@ -73,9 +82,9 @@ view Notice() {
     <div class="notice">
       <p role="status">"The sun stands still."</p>
       <button class="primary" on.click={game.run()}>"Carry on"</button>
-      <button class="ghost" on.click={game.go_to_morning()}>"Start the day over"</button>
+      <button class="ghost" on.click={mornings.start_day()}>"Start the day over"</button>
       if game.today != :monday {
-        <button class="ghost" on.click={game.start_week_over()}>"Start the week over"</button>
+        <button class="ghost" on.click={mornings.start_week_over()}>"Start the week over"</button>
       }
     </div>
   }

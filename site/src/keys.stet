@@ -53,7 +53,7 @@ fn commands() -> List<Command<Move>> {
 }
 
 pub fn press(event: KeyEvent) {
-  claim game.start_over never called
+  claim game.load_morning never called
 
   if @listener.press(event, commands()) is some(move) { obey(move, event.repeat) }
 }

@@ -1,6 +1,7 @@
 // The keeper's ledger, which stands beside the vault during the day.
 import icons { Icon }
 import ./game
+import ./mornings
 import ./rules/advice
 import ./rules/desks { Desk }
 import ./rules/roster { reader_count }
@@ -28,7 +29,7 @@ pub view Ledger() {
     for desk in game.all_desks { <Card desk={desk}/> }
   </ul>
   if game.phase == :dawn and game.today != :monday {
-    <button class="ghost" on.click={game.start_week_over()}>"Start the week over"</button>
+    <button class="ghost" on.click={mornings.start_week_over()}>"Start the week over"</button>
   }
 }
 

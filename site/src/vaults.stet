@@ -3,6 +3,8 @@ import browser
 import icons { Icon }
 import router
 import ./game
+import ./mornings
+import ./questions
 import ./records
 import ./rules/outcomes
 
@@ -17,14 +19,14 @@ fn requested() -> VaultNumber? { VaultNumber.of(try (try router.query("vault")).
 pub action go_to(next: VaultNumber) {
   skip if running
 
-  if await game.may_give_up(leaving_question, "Leave") { router.push("/?vault={next}") }
+  if await questions.may_give_up_day(leaving_question, "Leave") { router.push("/?vault={next}") }
 }
 
 // Back, Forward, a reload and closing the tab would each end the day too. The router holds a move
 // between vaults for this to ask about, and has the browser ask about the rest.
 pub view LeavingGuard() {
-  live question = "{leaving_question} {game.cost_of_giving_up}"
-  live leaving = router.hold_before_leaving(game.phase is :running | :paused, @question)
+  live question = "{leaving_question} {questions.cost_of_giving_up}"
+  live leaving = router.hold_before_leaving(game.is_in_progress(), @question)
 
   task ask_before_moving {
     run while @leaving.is_held
@@ -65,7 +67,7 @@ pub view VaultPicker() {
       </small>
     </p>
     <button
-      class.primary={game.phase == :dusk and game.next_weekday == :monday}
+      class.primary={game.phase == :dusk and mornings.next_weekday == :monday}
       disabled={@next is none}
       on.click={if @next is some(vault) { go_to(vault) }}
     >

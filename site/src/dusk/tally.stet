@@ -3,6 +3,7 @@ import fields
 import icons { Icon }
 import extra/data_table
 import ../game
+import ../mornings
 import ../rules/reading { Reader }
 import ../rules/sun
 import ../shelf { Shelf }
@@ -45,18 +46,18 @@ pub view Tally(evening: Evening) {
   if not @has_week_ended { <WeekSoFar week={evening.week} today={game.today}/> }
   <Shares/>
   <div class="choices">
-    <button class.primary={game.next_weekday != :monday} on.click={game.go_to_morning()}>
-      if game.next_weekday == :monday {
+    <button class.primary={mornings.next_weekday != :monday} on.click={mornings.start_day()}>
+      if mornings.next_weekday == :monday {
         <Icon name={icons.rotate_ccw}/>"Play again"
       } else {
-        "On to {game.next_weekday.label}"
+        "On to {mornings.next_weekday.label}"
       }
     </button>
     <button on.click={print.save("daylight-vault-{vaults.number}-{game.today.name}.svg")}>
       <Icon name={icons.download}/>"Save picture"
     </button>
-    if game.next_weekday != :monday {
-      <button class="ghost" on.click={game.start_week_over()}>"Start the week over"</button>
+    if mornings.next_weekday != :monday {
+      <button class="ghost" on.click={mornings.start_week_over()}>"Start the week over"</button>
     }
   </div>
   <Books/>
