@@ -4,7 +4,7 @@ import ./game
 import ./mornings
 import ./rules/advice
 import ./rules/desks { Desk }
-import ./rules/roster { reader_count }
+import ./rules/roster { readers_in_a_week }
 import ./rules/sun
 import ./rules/weeks
 import ./shelf { Shelf }
@@ -15,7 +15,7 @@ pub view Ledger() {
     if game.phase != :dawn {
       {advice.at_closing(game.day.stragglers()) else advice.by_day(game.legs, game.all_desks)}
     } else if game.today == :monday {
-      "One sunbeam, Monday to Friday. Finish all {reader_count} books as soon as you can."
+      "One sunbeam, Monday to Friday. Finish all {readers_in_a_week} books as soon as you can."
     } else {
       "The sun waits while you set out the glass. Press Begin when you're ready."
     }
@@ -23,7 +23,7 @@ pub view Ledger() {
   <div>
     <p class="week-count">{weeks.standing(game.today, game.week.books() + game.tally.size)}</p>
     <h2 class="count">{game.count}</h2>
-    <Shelf tally={game.tally} reader_count={game.day.readers.size}/>
+    <Shelf tally={game.tally} readers_today={game.day.readers.size}/>
   </div>
   <ul class="desks" aria-label="Alcoves">
     for desk in game.all_desks { <Card desk={desk}/> }

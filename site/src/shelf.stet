@@ -1,7 +1,7 @@
 // The finished books, standing in the order in which they were finished.
 import ./rules/reading { Reader }
 
-pub view Shelf(tally: List<Reader>, reader_count: Int) {
+pub view Shelf(tally: List<Reader>, readers_today: Int) {
   <div class="shelf" aria-hidden="true">
     for reader in tally key reader.ticket.name {
       book = reader.ticket.book
@@ -12,6 +12,6 @@ pub view Shelf(tally: List<Reader>, reader_count: Int) {
         style.background-color="hsl({reader.ticket.hue} 45% 52%)"
       ></span>
     }
-    for place in tally.size..reader_count { <span class="gap"></span> }
+    for place in tally.size..readers_today { <span class="gap"></span> }
   </div>
 }

@@ -36,7 +36,7 @@ pub view Tally(evening: Evening) {
       <h2 tabindex="-1" autofocus>{game.count}</h2>
     }
     <p class="rank">"{@title} · {@pages.with_noun("page", "pages")} read"</p>
-    <Shelf tally={game.tally} reader_count={game.day.readers.size}/>
+    <Shelf tally={game.tally} readers_today={game.day.readers.size}/>
   </div>
   if not evening.is_day_kept {
     <p class="alert warning" role="status">

@@ -78,14 +78,14 @@ pub fn Day.new(seed: Int) -> Day {
   claim result.time == 0 and every reader in result.readers { reader.time_read == 0 }
 
   claim result.readers.size == 18
-  claim every reader in result.readers { roster.titles.has(reader.ticket.book.title) }
+  claim every reader in result.readers { roster.first_half_titles.has(reader.ticket.book.title) }
 
   // A ray tells the glass that it's leaving by its id, so no two may share one.
   claim every i, glass in result.glasses { glass.id == i }
 
   var rng = random.new(seed)
   vault = masonry.carve(edit rng)
-  readers = roster.tickets(edit rng, vault).map(ticket => Reader(ticket))
+  readers = roster.tickets(edit rng, vault, :first).map(ticket => Reader(ticket))
   Day { time: 0, vault, weather: Weather {}, readers, glasses: glassware.full_set(edit rng) }
 }
 

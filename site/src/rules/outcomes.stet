@@ -1,6 +1,6 @@
 // How a week ended, and which of two did better.
 import json { Json }
-import ./roster { reader_count }
+import ./roster { readers_in_a_week }
 import ./sun { Time }
 import ./weekdays { Weekday }
 
@@ -10,7 +10,7 @@ pub Outcome is Json
 
 // A finish is a Time, so it's always within the day.
 pub table is_in_range(outcome: Outcome) -> Bool {
-  :short(books) => 0 <= books < reader_count
+  :short(books) => 0 <= books < readers_in_a_week
   :full(_, _)   => true
 }
 
@@ -22,11 +22,11 @@ pub table beats(challenger: Outcome, holder: Outcome) -> Bool {
 }
 
 pub table headline(outcome: Outcome) -> Text {
-  :short(books) => "{books} of {reader_count} books this week"
-  :full(_, _)   => "All {reader_count} books, by {brief(outcome)}"
+  :short(books) => "{books} of {readers_in_a_week} books this week"
+  :full(_, _)   => "All {readers_in_a_week} books, by {brief(outcome)}"
 }
 
 pub table brief(outcome: Outcome) -> Text {
-  :short(books) => "{books} of {reader_count}"
+  :short(books) => "{books} of {readers_in_a_week}"
   :full(on, at) => "{on.label} {sun.clock(at)}"
 }

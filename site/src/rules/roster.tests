@@ -1,7 +1,7 @@
-test "a day has eighteen different readers and books, three to an alcove" (seed: u16) {
+test "the first half has eighteen different readers and books, three to an alcove" (seed: u16) {
   var rng = random.new(seed)
   vault = masonry.carve(edit rng)
-  issued = tickets(edit rng, vault)
+  issued = tickets(edit rng, vault, :first)
   expect issued.size == 18
   expect Set.of(issued.map(ticket => ticket.name)).size == 18
   expect Set.of(issued.map(ticket => ticket.book.title)).size == 18

@@ -5,7 +5,7 @@ import ./daylight { Day }
 import ./masonry { alcove_count }
 import ./outcomes { Outcome }
 import ./reading { Reader, Ticket }
-import ./roster { reader_count }
+import ./roster { readers_in_a_week }
 import ./sun { Time }
 import ./weather
 import ./weekdays { Weekday, day_count }
@@ -30,7 +30,7 @@ pub type Week {
   pub readonly days_played: Int,
   pub readonly entries: List<Entry>,
 }
-  claim 0 <= @days_played <= day_count and @entries.size == reader_count
+  claim 0 <= @days_played <= day_count and @entries.size == readers_in_a_week
   claim every i, entry in @entries { identical(entry.ticket, list(@seed)[i]) }
   claim every entry in @entries { entry.is_possible(@days_played) }
   // No two readers have the same book, and each has one bookmark, so no book counts twice.
@@ -42,7 +42,7 @@ pub type Week {
 
 // Everyone who comes to a vault in a week.
 fn list(seed: Int) -> List<Ticket> {
-  claim result.size == reader_count
+  claim result.size == readers_in_a_week
   claim every later in 0..result.size {
     every earlier in 0..later { result[earlier].book.title != result[later].book.title }
   }
@@ -51,7 +51,7 @@ fn list(seed: Int) -> List<Ticket> {
 
   // Each day has one of the seed's streams, and this is the next, so Monday's is left alone.
   var rng = random.stream(seed, day_count)
-  monday.readers.map(reader => reader.ticket) + roster.later_tickets(edit rng, monday.vault)
+  monday.readers.map(reader => reader.ticket) + roster.tickets(edit rng, monday.vault, :second)
 }
 
 pub fn Week.new(seed: Int) -> Week {
@@ -63,14 +63,14 @@ pub fn Week.new(seed: Int) -> Week {
 }
 
 pub fn Week.books(self) -> Int { @entries.count(entry => entry.is_finished()) }
-pub fn Week.is_over(self) -> Bool { @books() == reader_count or @days_played == day_count }
+pub fn Week.is_over(self) -> Bool { @books() == readers_in_a_week or @days_played == day_count }
 
 pub fn Week.books_on(self, weekday: Weekday) -> Int {
   @entries.count(entry => entry.bookmark is :finished(on, _) and on == weekday)
 }
 
 pub fn standing(today: Weekday, books: Int) -> Text {
-  "{today.label} · {books} of {reader_count} this week"
+  "{today.label} · {books} of {readers_in_a_week} this week"
 }
 
 // Returns none until the week is over.
@@ -90,7 +90,7 @@ pub fn Week.outcome(self) -> Outcome? {
   }
 
   if not @is_over() { return none }
-  if @books() < reader_count { return :short(@books()) }
+  if @books() < readers_in_a_week { return :short(@books()) }
 
   finishes = @entries.filter_map(entry => entry.finish())
   (on, at) = finishes.max_by(((on, at)) => (Int(on), at)) else panic("a full week has books")
@@ -249,13 +249,16 @@ pub fn Week.saved(self) -> SavedWeek {
 pub fn restore(saved: SavedWeek) -> Week? {
   claim if result is some(week) { week.saved() == saved }
 
-  if not (0 <= saved.days_played <= day_count) or saved.bookmarks.size != reader_count {
+  if not (0 <= saved.days_played <= day_count) or saved.bookmarks.size != readers_in_a_week {
     return none
   }
 
   blank = Week(saved.vault)
-  entries =
-    List.filled_by(reader_count, i => Entry { ..blank.entries[i], bookmark: saved.bookmarks[i] })
+  entries = List.filled_by(readers_in_a_week, i => Entry {
+    ..blank.entries[i],
+    bookmark: saved.bookmarks[i],
+  })
+
   if not entries.all(entry => entry.is_possible(saved.days_played)) { return none }
   Week { seed: saved.vault, days_played: saved.days_played, entries }
 }
