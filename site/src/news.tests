@@ -1,7 +1,7 @@
 import test_tabs { BrowserTab, css, wait }
 import ./helpers { drag, first_mirror, first_pane, open_on_touch_screen, open_saved, position }
-import ./rules/daylight { Day }
 import ./rules/geometry { point }
+import ./rules/keeper { monday }
 import ./rules/weeks { Bookmark, SavedWeek, Week }
 
 with test_tabs
@@ -19,7 +19,7 @@ fn tuesday_with(time_left: [(Str, Int)]) -> SavedWeek {
 
 // Drags the ring of the nth glass that's hung to an alcove's globe.
 fn aim(tab: BrowserTab, nth: Int, alcove: Int) {
-  globe = Day(1).vault.alcoves[alcove].globe()
+  globe = monday(1).vault.alcoves[alcove].globe()
   drag(tab, position(tab, ":nth-child({nth} of .handle) circle"), globe)
 }
 
@@ -136,7 +136,7 @@ test "however close together all six alcoves finish, each book shows for three s
   for key in ["5", "x", "6", "x", "7", "x"] { tab.press(key) }
   aim(tab, 1, 3)
   watch_until_finished(tab, 5, edit shown)
-  relay = Day(1).vault.alcoves[4].spot(-130.0, 52.0)
+  relay = monday(1).vault.alcoves[4].spot(-130.0, 52.0)
   drag(tab, point(326.0, 766.0), relay)
   drag(tab, position(tab, ":nth-child(1 of .handle) circle"), relay)
   aim(tab, 2, 4)

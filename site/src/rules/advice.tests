@@ -1,5 +1,6 @@
 import ./aiming
 import ./geometry
+import ./keeper { monday }
 
 fn reading_count(day: Day) -> Int {
   desks.survey(day, day.legs()).count(desk => desk.status() == :reading)
@@ -15,7 +16,7 @@ fn follow_tip(edit day: Day) -> Bool {
 }
 
 test "in any vault, the dawn's three tips get both readers reading" (seed: u16) {
-  var day = Day(seed)
+  var day = monday(seed)
   for _ in 0..3 { expect follow_tip(edit day) }
   expect reading_count(day) == 2
 }
@@ -26,7 +27,7 @@ test "however glass is set in the sunbeam, the drags that the tips show help, an
   seed: u8,
   moves: List<(GlassId, u8, Bool)>,
 ) {
-  var day = Day(seed)
+  var day = monday(seed)
   for (id, depth, is_left) in moves {
     grips.carry(edit day, id, point(510.0, 150.0) + geometry.direction(72.0) * F64(depth))
     aiming.aim(edit day, id, day.vault.alcoves[if is_left { 0 } else { 1 }].globe())
@@ -43,7 +44,7 @@ test "however glass is set in the sunbeam, the drags that the tips show help, an
 }
 
 test "by day, the advice names the waiting reader who has least left to read" {
-  day = Day(1)
+  day = monday(1)
   expect by_day(day.legs(), desks.survey(day, day.legs()))
     == "Quill is waiting for light, with 220 pages to go."
 }

@@ -1,10 +1,8 @@
 // One day in one vault. This is where the sun, the glass and the readers meet.
-import random
 import ./glassware { Glass }
 import ./masonry { Vault }
 import ./optics { Leg, Obstacle, candle, light_on }
 import ./reading { Reader }
-import ./roster
 import ./sun { Time }
 import ./weather { Weather }
 
@@ -73,24 +71,12 @@ pub spec fn only_glass_moved(now: Day, was: Day) -> Bool {
     and every i, glass in was.glasses { glassware.is_same_piece(now.glasses[i], glass) }
 }
 
-// A vault's Monday, at dawn.
-pub fn Day.new(seed: Int) -> Day {
-  claim result.time == 0 and every reader in result.readers { reader.time_read == 0 }
-
-  claim result.readers.size == 18
-  claim every reader in result.readers { roster.first_half_titles.has(reader.ticket.book.title) }
-
-  // A ray tells the glass that it's leaving by its id, so no two may share one.
-  claim every i, glass in result.glasses { glass.id == i }
-
-  var rng = random.new(seed)
-  vault = masonry.carve(edit rng)
-  readers = roster.tickets(edit rng, vault, :first).map(ticket => Reader(ticket))
-  Day { time: 0, vault, weather: Weather {}, readers, glasses: glassware.full_set(edit rng) }
-}
-
-// Any day of the week, at dawn. The vault and the glass are as on Monday.
-pub fn Day.at_dawn(seed: Int, weather: Weather, readers: List<Reader>) -> Day {
+pub fn Day.at_dawn(
+  vault: Vault,
+  glasses: List<Glass>,
+  weather: Weather,
+  readers: List<Reader>,
+) -> Day {
   proved require every later in 0..readers.size {
     every earlier in 0..later {
       readers[earlier].ticket.book.title != readers[later].ticket.book.title
@@ -102,8 +88,9 @@ pub fn Day.at_dawn(seed: Int, weather: Weather, readers: List<Reader>) -> Day {
   }
 
   claim result.time == 0 and identical((result.weather, result.readers), (weather, readers))
+  claim identical((result.vault, result.glasses), (vault, glasses))
 
-  Day { ..Day(seed), weather, readers }
+  Day { time: 0, vault, weather, readers, glasses }
 }
 
 pub fn Day.has_everyone_finished(self) -> Bool { @readers.all(reader => reader.has_finished()) }

@@ -1,11 +1,11 @@
 import ./aiming
 import ./geometry { Vector, point }
 import ./grips
-import ./keeper { relay_to, six_pm, tend, wait_for_dusk }
+import ./keeper { monday, relay_to, six_pm, tend, wait_for_dusk }
 
 // The first mirror is set to throw the dawn on the upper left globe.
 fn lit_day(seed: Int) -> Day {
-  var day = Day(seed)
+  var day = monday(seed)
   edit mirror = day.glasses[0]
   mirror.hang(point(547.0, 262.0))
   mirror.angle = (72.0 + (day.vault.alcoves[0].globe() - mirror.center()).degrees()) / 2.0
@@ -17,7 +17,7 @@ fn run(edit day: Day, seconds: Int) {
 }
 
 test "a day begins with the whole beam on one mirror, and nobody lit" (seed: u16) {
-  legs = Day(seed).legs()
+  legs = monday(seed).legs()
   expect legs.count(leg => leg.end == :glass(0, :mirror)) == 10
   expect legs.count(leg => leg.end == :stone) == 10
 }
@@ -37,14 +37,14 @@ test "a beam that's left alone wanders off its globe" (seed: u8) {
 }
 
 test "glass slips while it hangs, and not while it's in the rack" {
-  var day = Day(1)
+  var day = monday(1)
   run(edit day, 10)
   expect 0.3 <= (day.glasses[0].angle - 126.3).abs() <= 0.65
   expect day.glasses[1..].all(glass => glass.angle == 135.0)
 }
 
 test "every mirror and pane slips off its mark, at any frame rate" (seed: u16) {
-  var day = Day(seed)
+  var day = monday(seed)
   for id in 0..9 {
     day.glasses[id].hang(point(260.0 + 60.0 * F64(id), 320.0))
     aiming.aim(edit day, id, point(300.0, 700.0))
@@ -58,11 +58,11 @@ test "every mirror and pane slips off its mark, at any frame rate" (seed: u16) {
   }
 }
 
-expect Day(1).glasses.any(glass => glass.slip < 0.0)
-expect Day(1).glasses.any(glass => glass.slip > 0.0)
+expect monday(1).glasses.any(glass => glass.slip < 0.0)
+expect monday(1).glasses.any(glass => glass.slip > 0.0)
 
 test "a passing reader shades a globe, which is lit again once they've gone by" {
-  var day = Day(1)
+  var day = monday(1)
   run(edit day, 9)
   alcove = day.readers[2].ticket.alcove
   ray = optics.Ray {
@@ -82,7 +82,7 @@ test "a passing reader shades a globe, which is lit again once they've gone by" 
 }
 
 test "in the dark, six readers wait until dusk and the rest never get a seat" {
-  var day = Day(1)
+  var day = monday(1)
   day.glasses[0].stow()
   run(edit day, 200)
   expect day.is_over() and day.tally().is_empty()
@@ -113,7 +113,7 @@ test "wherever glass is hung, a beam that's aimed at a walker never goes through
   seed: u8,
   moves: List<(GlassId, u8, u8)>,
 ) {
-  var day = Day(seed)
+  var day = monday(seed)
   for (id, x, y) in moves {
     grips.carry(edit day, id, point(245.0 + 2.0 * F64(x), 180.0 + 2.0 * F64(y)))
   }
@@ -127,7 +127,7 @@ test "wherever glass is hung, a beam that's aimed at a walker never goes through
 }
 
 test "a pane that lies flush with the top of the pier lets no light into it" {
-  var day = Day(each(12, 30, 40, 52))
+  var day = monday(each(12, 30, 40, 52))
   top = day.vault.pier_top
   grips.carry(edit day, 4, top + point(32.0, 4.0 * glassware.standoff))
   day.glasses[4].turn(45.0)
@@ -138,7 +138,7 @@ test "a pane that lies flush with the top of the pier lets no light into it" {
 }
 
 test "no light gets through a mirror that has another glass in just the same place" {
-  var day = Day(1)
+  var day = monday(1)
   day.glasses[0].stow()
   degrees = 5.0 * F64(each(0..10))
   for id in [1, each(2, 5)] {
@@ -160,7 +160,7 @@ test "any two glasses that overlap in one line share out the sun as if they were
   is_flipped: Bool,
 ) {
   if first == second { return }
-  var day = Day(1)
+  var day = monday(1)
   day.glasses[0].stow()
   (center, angle) = (point(547.0, 262.0), 120.0 + F64(tilt) / 8.0)
   day.glasses[first].hang(center)
@@ -179,7 +179,7 @@ test "any two glasses that overlap in one line share out the sun as if they were
 }
 
 test "a keeper who never splits the beam finishes some books, but far from all" {
-  var day = Day(each(1..=4))
+  var day = monday(each(1..=4))
   var finished = List<Text>()
   while not day.is_over() {
     seated = day.readers.filter(reader => reader.visit == :seated)
@@ -235,7 +235,7 @@ test "at closing time a lit reader with 31 pages to go reads nothing, and the gl
 }
 
 test "nobody sets out or sits down at closing time, however nearly they had" {
-  var day = Day(1)
+  var day = monday(1)
   tend(edit day, 0, 22_000)
   tend(edit day, 1, 21_999)
   for edit glass in day.glasses { glass.stow() }
@@ -254,7 +254,7 @@ test "nobody sets out or sits down at closing time, however nearly they had" {
 }
 
 test "a book that's finished at closing time is listed after one that's finished at 6 pm sharp" {
-  var day = Day(1)
+  var day = monday(1)
   tend(edit day, 0, 22_399)
   tend(edit day, 1, 21_999)
   for edit glass in day.glasses { glass.stow() }

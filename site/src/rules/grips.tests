@@ -1,7 +1,9 @@
+import ./keeper { monday }
+
 // At noon, the sun comes straight down on one face of the first mirror, and goes off to the left.
 // Half of it has been led round to the other face, and goes off downward.
 fn lit_on_both_faces() -> Day {
-  var day = Day(1)
+  var day = monday(1)
   day.advance(90_000)
   day.glasses[0].hang(point(500.0, 330.0))
   day.glasses[0].angle = 135.0
@@ -28,12 +30,12 @@ test "of two beams from one mirror, it's the one that's held that follows the po
 }
 
 test "the sun's own beam can't be held" {
-  day = Day(1)
+  day = monday(1)
   expect grip_at(day.glasses, day.legs(), point(510.0, 150.0), 24.0) is none
 }
 
 test "glass that's carried into the pier stays where it was" {
-  var day = Day(1)
-  carry(edit day, 0, Day(1).vault.pier_top + point(0.0, 50.0))
-  expect day.glasses == Day(1).glasses
+  var day = monday(1)
+  carry(edit day, 0, monday(1).vault.pier_top + point(0.0, 50.0))
+  expect day.glasses == monday(1).glasses
 }

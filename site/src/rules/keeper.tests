@@ -4,6 +4,9 @@ import ./daylight { Day }
 import ./geometry { point }
 import ./masonry
 import ./sun
+import ./weeks { Week }
+
+pub fn monday(vault: Int) -> Day { Week(vault).morning() }
 
 // Sends the whole beam to one alcove, by way of three mirrors.
 pub fn relay_to(edit day: Day, alcove: masonry.Alcove) {
@@ -38,7 +41,7 @@ pub fn wait_for_dusk(edit day: Day) {
 
 // Vault 1's Monday, on which Quill finishes and Wim gets to 222 of 224 pages, and half of the next.
 pub fn short_monday() -> Day {
-  var day = Day(1)
+  var day = monday(1)
   tend(edit day, 0, 22_250)
   tend(edit day, 1, 22_000)
   wait_for_dusk(edit day)
@@ -47,7 +50,7 @@ pub fn short_monday() -> Day {
 
 // Vault 1's Monday at 6 pm, when Wim and Quill have read for these many milliseconds.
 pub fn six_pm(wim: Int, quill: Int = 0) -> Day {
-  var day = Day(1)
+  var day = monday(1)
   tend(edit day, 0, wim)
   tend(edit day, 1, quill)
   for edit glass in day.glasses { glass.stow() }

@@ -20,7 +20,7 @@ const first_half_names: List<Text> = [
   "Yara",
 ]
 
-pub const first_half_titles: List<Text> = [
+const first_half_titles: List<Text> = [
   "A History of Moths", "On Borrowed Light", "The Salt Almanac", "Letters to a Mole",
   "An Atlas of Echoes", "The Patient Root", "Minor Eclipses", "A Grammar of Bees",
   "The Well Digger", "Notes on Dust", "The Ninth Stair", "Lost Weathers",

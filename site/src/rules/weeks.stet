@@ -1,8 +1,9 @@
 // One week in one vault, as it stands overnight: who is on the list, and how far each has read.
 import json { Json }
-import random
 import ./daylight { Day }
-import ./masonry { alcove_count }
+import ./draws { Draw, draw }
+import ./glassware { Glass }
+import ./masonry { Vault, alcove_count }
 import ./outcomes { Outcome }
 import ./reading { Reader, Ticket }
 import ./roster { readers_in_a_week }
@@ -29,9 +30,13 @@ pub type Week {
   pub readonly seed: Int,
   pub readonly days_played: Int,
   pub readonly entries: List<Entry>,
+  vault: Vault,
+  glasses: List<Glass>,
 }
   claim 0 <= @days_played <= day_count and @entries.size == readers_in_a_week
-  claim every i, entry in @entries { identical(entry.ticket, list(@seed)[i]) }
+  claim every i, entry in @entries { identical(entry.ticket, draw(@seed).tickets[i]) }
+  claim identical((@vault, @glasses), (draw(@seed).vault, draw(@seed).glasses))
+  claim every i, glass in @glasses { glass.id == i }
   claim every entry in @entries { entry.is_possible(@days_played) }
   // No two readers have the same book, and each has one bookmark, so no book counts twice.
   claim every later in 0..@entries.size {
@@ -40,26 +45,13 @@ pub type Week {
     }
   }
 
-// Everyone who comes to a vault in a week.
-fn list(seed: Int) -> List<Ticket> {
-  claim result.size == readers_in_a_week
-  claim every later in 0..result.size {
-    every earlier in 0..later { result[earlier].book.title != result[later].book.title }
-  }
-
-  monday = Day(seed)
-
-  // Each day has one of the seed's streams, and this is the next, so Monday's is left alone.
-  var rng = random.stream(seed, day_count)
-  monday.readers.map(reader => reader.ticket) + roster.tickets(edit rng, monday.vault, :second)
-}
-
 pub fn Week.new(seed: Int) -> Week {
   claim result.seed == seed and result.days_played == 0
   claim every entry in result.entries { entry.bookmark == :unfinished(0) }
 
-  entries = list(seed).map(ticket => Entry { ticket, bookmark: :unfinished(0) })
-  Week { seed, days_played: 0, entries }
+  Draw { vault, tickets, glasses } = draw(seed)
+  entries = tickets.map(ticket => Entry { ticket, bookmark: :unfinished(0) })
+  Week { seed, days_played: 0, entries, vault, glasses }
 }
 
 pub fn Week.books(self) -> Int { @entries.count(entry => entry.is_finished()) }
@@ -143,6 +135,12 @@ pub fn Week.morning(self) -> Day {
 
   claim @leads_to(result)
   claim result.time == 0 and identical(result.weather, weather.forecast(@seed, @today()))
+  claim if @days_played == 0 {
+    every reader in result.readers { reader.time_read == 0 }
+  }
+
+  // A ray tells the glass that it's leaving by its id, so no two may share one.
+  claim every i, glass in result.glasses { glass.id == i }
 
   var readers = List<Reader>()
   for at, entry in @entries {
@@ -167,7 +165,7 @@ pub fn Week.morning(self) -> Day {
     readers.push(Reader(Ticket { ..entry.ticket, due }, time_read, is_first: ahead == 0))
   }
 
-  Day.at_dawn(@seed, weather.forecast(@seed, @today()), readers)
+  Day.at_dawn(@vault, @glasses, weather.forecast(@seed, @today()), readers)
 }
 
 // Whether each of the day's readers has a book that this week left unfinished, and has lost no page
@@ -213,7 +211,7 @@ pub fn Week.after(self, day: Day) -> Week {
     Entry { ..entry, bookmark: bookmark_of(reader, @today()) }
   })
 
-  Week { seed: @seed, days_played: @days_played + 1, entries }
+  Week { ..self, days_played: @days_played + 1, entries }
 }
 
 fn bookmark_of(reader: Reader, today: Weekday) -> Bookmark {
@@ -260,7 +258,7 @@ pub fn restore(saved: SavedWeek) -> Week? {
   })
 
   if not entries.all(entry => entry.is_possible(saved.days_played)) { return none }
-  Week { seed: saved.vault, days_played: saved.days_played, entries }
+  Week { ..blank, days_played: saved.days_played, entries }
 }
 
 pub proof fn comes_back_as_saved(week: Week) {

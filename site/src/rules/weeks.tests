@@ -1,6 +1,7 @@
 import codec
+import random
 import sha256
-import ./keeper { short_monday, tend, wait_for_dusk }
+import ./keeper { monday, short_monday, tend, wait_for_dusk }
 import ./masonry { AlcoveId }
 
 fn names_in(day: Day, alcove: Int) -> List<Text> {
@@ -20,7 +21,11 @@ test "a week has 36 different readers and books, six to an alcove" (seed: u16) {
 }
 
 test "a week's Monday is the day that the vault has always had" (seed: u16) {
-  expect Week(seed).morning() == Day(seed)
+  var rng = random.new(seed)
+  vault = masonry.carve(edit rng)
+  readers = roster.tickets(edit rng, vault, :first).map(ticket => Reader(ticket))
+  glasses = glassware.full_set(edit rng)
+  expect monday(seed) == Day.at_dawn(vault, glasses, weather.Weather {}, readers)
 }
 
 // A saved week means nothing unless its vault's list stays the same.
@@ -57,7 +62,7 @@ test "on Tuesday, each alcove's first unfinished reader is seated, with all that
   expect day.readers.count(reader => reader.visit == :seated) == 6
   expect names_in(day, 0) == ["Wim", "Hugo", "Yara"] and names_in(day, 1)[..2] == ["Cleo", "Jun"]
   expect day.readers[0].time_read == 22_250
-  expect day.time == 0 and day.glasses == Day(1).glasses
+  expect day.time == 0 and day.glasses == monday(1).glasses
 }
 
 test "from Tuesday, a reader sets out as soon as the one ahead finishes" {

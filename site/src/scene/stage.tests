@@ -3,8 +3,8 @@ import ../helpers {
   after_short_monday, drag, first_pane, lines_of, open_saved, open_vault, position, press_all,
   wims_globe,
 }
-import ../rules/daylight { Day }
 import ../rules/geometry { point }
+import ../rules/keeper { monday }
 import ../rules/optics { Leg }
 
 with test_tabs
@@ -81,7 +81,7 @@ test "every traced ray is drawn, however faint and whatever it ends on, and no o
   press_all(tab, [("1", 1), ("x", 1), ("5", 1), ("up", 17), ("right", 3), ("6", 1)])
 
   // That sends the sun through two panes, to the floor that Pim crosses after 8 seconds.
-  var day = Day(1)
+  var day = monday(1)
   day.glasses[0].stow()
   day.glasses[4].hang(point(524.0, 184.0))
   day.glasses[5].hang(point(558.0, 320.0))
