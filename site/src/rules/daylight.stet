@@ -19,7 +19,7 @@ pub type Day {
   pub readonly readers: List<Reader>,
   pub glasses: List<Glass>,
 }
-  claim @overtime == 0 or @time == sun.dusk
+  claim @overtime == 0 or @time == 180_000
   // No two readers have the same book, so counting readers counts books.
   claim every later in 0..@readers.size {
     every earlier in 0..later {
@@ -93,11 +93,14 @@ pub fn Day.at_dawn(
   Day { time: 0, vault, weather, readers, glasses }
 }
 
+// Whether the clock has reached 6 pm. Any time that passes from then on is closing time.
+pub fn Day.is_after_hours(self) -> Bool { @time == sun.dusk }
+
 pub fn Day.has_everyone_finished(self) -> Bool { @readers.all(reader => reader.has_finished()) }
 
 // The readers for whom dusk waits. There are none before 6 pm.
 pub fn Day.stragglers(self) -> List<Reader> {
-  if @time < sun.dusk or @overtime == longest_overtime { return [] }
+  if not @is_after_hours() or @overtime == longest_overtime { return [] }
   @readers.filter(reader => reader.is_on_last_pages())
 }
 
@@ -113,7 +116,7 @@ pub fn Day.is_over(self) -> Bool {
   // Dusk is never more than three seconds late.
   claim @age() <= 183_000 and (result or @age() < 183_000)
 
-  (@time == sun.dusk and @stragglers().is_empty()) or @has_everyone_finished()
+  (@is_after_hours() and @stragglers().is_empty()) or @has_everyone_finished()
 }
 
 // The milliseconds that have been played since dawn, closing time included.
@@ -227,7 +230,7 @@ pub fn Day.steady_for(self, milliseconds: Size) -> Size {
   claim result <= milliseconds and (result > 0 or milliseconds == 0)
   claim @is_one_step(result)
 
-  if @time == sun.dusk { return milliseconds }
+  if @is_after_hours() { return milliseconds }
   @weather.steady_for(@time, min(milliseconds, sun.dusk - @time))
 }
 
@@ -306,22 +309,36 @@ pub fn Day.advance(edit self, milliseconds: Size) {
     glassware.has_slipped(@glasses[i], was, @age() - old @age())
   }
 
-  is_closing = @time == sun.dusk
-  elapsed =
-    min(milliseconds, if is_closing { longest_overtime - @overtime } else { sun.dusk - @time })
-  (now, overtime) = if is_closing { (@time, @overtime + elapsed) } else { (@time + elapsed, 0) }
-  legs = @legs()
+  age_before = @age()
+  if @is_after_hours() { @advance_after_hours(milliseconds) } else { @advance_by_day(milliseconds) }
+
+  elapsed = @age() - age_before
+  for edit glass in @glasses { glass.slip_for(elapsed) }
+}
+
+fn Day.advance_by_day(edit self, milliseconds: Size) {
+  proved require @time < 180_000
+
+  elapsed = min(milliseconds, sun.dusk - @time)
+  (now, legs) = (@time + elapsed, @legs())
   @readers = List.filled_by(@readers.size, i => {
     light = light_on(legs, @readers[i].ticket.alcove.id)
-    if is_closing {
-      @readers[i].after_hours(elapsed, overtime, light)
-    } else {
-      @readers[i].after(elapsed, now, light, @is_next_in_line(i))
-    }
+    @readers[i].after(elapsed, now, light, @is_next_in_line(i))
   })
 
-  (@time, @overtime) = (now, overtime)
-  for edit glass in @glasses { glass.slip_for(elapsed) }
+  @time = now
+}
+
+fn Day.advance_after_hours(edit self, milliseconds: Size) {
+  proved require @time == 180_000
+
+  elapsed = min(milliseconds, longest_overtime - @overtime)
+  (overtime, legs) = (@overtime + elapsed, @legs())
+  @readers = @readers.map(reader => {
+    reader.after_hours(elapsed, overtime, light_on(legs, reader.ticket.alcove.id))
+  })
+
+  @overtime = overtime
 }
 
 spec fn can_finish_in_time(reader: Reader, overtime: Int) -> Bool {
@@ -340,5 +357,5 @@ pub fn Day.tally(self) -> List<Reader> {
   claim result.size == @readers.count(reader => reader.pages_read() == reader.ticket.book.pages)
 
   finished = @readers.filter(reader => reader.has_finished())
-  finished.sorted_by(reader => (reader.finished_at() else 0) + reader.overtime)
+  finished.sorted_by(reader => reader.finishing_order())
 }

@@ -3,7 +3,6 @@ import ./daylight { Day }
 import ./masonry { Alcove }
 import ./optics { Leg, candle, light_on }
 import ./reading { Reader }
-import ./sun
 
 pub type Status = vacant | arriving | dark | dim | reading | stopped
 
@@ -43,7 +42,7 @@ pub fn survey(day: Day, legs: [Leg]) -> List<Desk> {
       alcove,
       reader: day.reader_in(alcove.id),
       light: light_on(legs, alcove.id),
-      is_after_hours: day.time == sun.dusk,
+      is_after_hours: day.is_after_hours(),
     }
   })
 }

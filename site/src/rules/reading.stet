@@ -33,7 +33,7 @@ pub type Reader {
   pub readonly ticket: Ticket,
   pub readonly visit: Visit,
   pub readonly time_read: Int,
-  pub readonly overtime: Int = 0,  // How long they've stayed at their book since 6 pm.
+  finished_late_by: Int = 0,  // How long after 6 pm they finished. Only `finishing_order` uses it.
 }
   claim 0 <= @time_read <= @ticket.book.reading_time()
   // A book counts as finished just when its last page has been read.
@@ -62,6 +62,10 @@ pub fn Reader.has_finished(self) -> Bool { @visit is :finished(_) }
 pub fn Reader.finished_at(self) -> Time? {
   if @visit is :finished(at) { at } else { none }
 }
+
+// This is lower for whoever finished first. All of closing time is 6:00 pm on the clock, so
+// `finished_at` alone can't tell its books apart.
+pub fn Reader.finishing_order(self) -> Int { (@finished_at() else 0) + @finished_late_by }
 
 pub fn Reader.is_on_last_pages(self) -> Bool {
   claim result == (@visit == :seated and Int(@ticket.book.pages) - @pages_read() <= 30)
@@ -98,11 +102,7 @@ pub fn Reader.after(self, elapsed: Size, now: Time, light: Int, is_alcove_free: 
   match @visit {
     :expected if is_alcove_free and now >= @ticket.due => Reader { ..self, visit: :arriving(now) }
     :arriving(since) if now - since >= walk_time => Reader { ..self, visit: :seated }
-    :seated if @can_read_by(light) => {
-      time_read = min(@time_read + elapsed, @ticket.book.reading_time())
-      is_done = time_read == @ticket.book.reading_time()
-      Reader { ..self, time_read, visit: if is_done { :finished(now) } else { :seated } }
-    }
+    :seated => @after_reading(elapsed, now, light)
     else => self
   }
 }
@@ -110,7 +110,15 @@ pub fn Reader.after(self, elapsed: Size, now: Time, light: Int, is_alcove_free: 
 // The same at closing time, where the step ends `overtime` milliseconds after 6 pm.
 pub fn Reader.after_hours(self, elapsed: Size, overtime: Int, light: Int) -> Reader {
   if not @is_on_last_pages() { return self }
-  Reader { ..@after(elapsed, sun.dusk, light, false), overtime }
+  reader = @after_reading(elapsed, sun.dusk, light)
+  if reader.has_finished() { Reader { ..reader, finished_late_by: overtime } } else { reader }
+}
+
+fn Reader.after_reading(self, elapsed: Size, now: Time, light: Int) -> Reader {
+  if not @can_read_by(light) { return self }
+  time_read = min(@time_read + elapsed, @ticket.book.reading_time())
+  is_done = time_read == @ticket.book.reading_time()
+  Reader { ..self, time_read, visit: if is_done { :finished(now) } else { :seated } }
 }
 
 // A reader who is on their feet. `facing` is 1 for right and -1 for left.
