@@ -1,58 +1,56 @@
-// Each vault's best day and best week, in this browser. One that no play could give counts as none.
+// Each vault's best day and best week, in this browser.
 import json { Json }
 import storage
+import ./rules/bests { Best }
 import ./rules/outcomes { Outcome }
+import ./rules/roster { readers_in_a_week }
 import ./rules/weeks { most_books_in_a_day }
 import ./saved_lists { read_each }
 
 data Record { vault: Int, books: Int }
 Record is Json
 
-fn Record.counts_for(self, vault: Int) -> Bool {
-  @vault == vault and 0 <= @books <= most_books_in_a_day
-}
-
-live saved = storage.slot("records", List<Record>(), from_text: read_each<Record>)
-
-pub fn best(vault: Int) -> Int? {
-  claim if result is some(books) { 0 <= books <= 18 }
-
-  @saved.value.first_where(record => record.counts_for(vault))?.books
-}
-
-pub fn enter(vault: Int, books: Int) {
-  @saved.change(records => {
-    if records.any(record => record.counts_for(vault) and record.books >= books) { return }
-    records.retain(record => record.vault != vault)
-    records.push(Record { vault, books })
-  })
+Record is Best {
+  fn vault_number(self) -> Int { @vault }
+  fn is_in_range(self) -> Bool { 0 <= @books <= most_books_in_a_day }
+  fn beats(self, holder: Record) -> Bool { @books > holder.books }
 }
 
 data WeekRecord { vault: Int, outcome: Outcome }
 WeekRecord is Json
 
-fn WeekRecord.counts_for(self, vault: Int) -> Bool {
-  @vault == vault and outcomes.is_in_range(@outcome)
+WeekRecord is Best {
+  fn vault_number(self) -> Int { @vault }
+
+  fn is_in_range(self) -> Bool {
+    match @outcome {
+      :short(books) => 0 <= books < readers_in_a_week
+      :full(_, _) => true  // A finish is a Time, so it's always within the day.
+    }
+  }
+
+  fn beats(self, holder: WeekRecord) -> Bool { outcomes.beats(@outcome, holder.outcome) }
 }
 
-live week_records =
-  storage.slot("week-records", List<WeekRecord>(), from_text: read_each<WeekRecord>)
+live best_days = storage.slot("records", List<Record>(), from_text: read_each<Record>)
+live best_weeks = storage.slot("week-records", List<WeekRecord>(), from_text: read_each<WeekRecord>)
+
+pub fn best(vault: Int) -> Int? {
+  claim if result is some(books) { 0 <= books <= 18 }
+
+  bests.find(@best_days.value, vault)?.books
+}
 
 pub fn best_week(vault: Int) -> Outcome? {
   claim if result is some(:short(books)) { 0 <= books <= 35 }
 
-  @week_records.value.first_where(record => record.counts_for(vault))?.outcome
+  bests.find(@best_weeks.value, vault)?.outcome
+}
+
+pub fn enter_day(vault: Int, books: Int) {
+  @best_days.change(all => bests.enter(edit all, Record { vault, books }))
 }
 
 pub fn enter_week(vault: Int, outcome: Outcome) {
-  @week_records.change(records => {
-    if records.any(
-      record => record.counts_for(vault) and not outcomes.beats(outcome, record.outcome)
-    ) {
-      return
-    }
-
-    records.retain(record => record.vault != vault)
-    records.push(WeekRecord { vault, outcome })
-  })
+  @best_weeks.change(all => bests.enter(edit all, WeekRecord { vault, outcome }))
 }

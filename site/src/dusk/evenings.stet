@@ -12,7 +12,7 @@ pub fn save(week: Week, day: Day) -> Evening {
   is_day_kept = saved_weeks.keep(week, day)
   saved = saved_weeks.latest(week.seed)
   if is_day_kept {
-    records.enter(saved.seed, day.tally().size)
+    records.enter_day(saved.seed, day.tally().size)
     if saved.outcome() is some(outcome) { records.enter_week(saved.seed, outcome) }
   }
 

@@ -8,12 +8,6 @@ import ./weekdays { Weekday }
 pub type Outcome = short(books: Int) | full(on: Weekday, at: Time)
 pub Outcome is Json
 
-// A finish is a Time, so it's always within the day.
-pub table is_in_range(outcome: Outcome) -> Bool {
-  :short(books) => 0 <= books < readers_in_a_week
-  :full(_, _)   => true
-}
-
 pub table beats(challenger: Outcome, holder: Outcome) -> Bool {
   :short(books) | :short(held)            => books > held
   :short(_)     | :full(_, _)             => false
