@@ -1,9 +1,9 @@
 import test_tabs { BrowserTab, css, wait }
 import ./helpers {
   after_short_monday, drag, finish_two_books, first_mirror, first_pane, lines_of,
-  open_on_touch_screen, open_saved, open_vault, play_dark_day, quills_globe,
+  open_on_touch_screen, open_saved, open_vault, pane_beam, pane_hook, play_dark_day, quills_globe,
+  rack,
 }
-import ./rules/geometry { point }
 
 with test_tabs
 
@@ -97,8 +97,8 @@ test "doing what the tips say begins the day" {
 
 test "a keeper who lights someone with the pane first is told to aim the mirror" {
   tab = open_vault()
-  drag(tab, first_pane, point(522.0, 185.0))
-  drag(tab, point(452.0, 162.0), quills_globe)
+  drag(tab, first_pane, pane_hook)
+  drag(tab, pane_beam, quills_globe)
   expect tab.is_visible("Drag the mirror's beam to Wim. The day begins when both can read.")
   follow_hint(tab)
   expect tab.is_visible("Pause")
@@ -106,7 +106,7 @@ test "a keeper who lights someone with the pane first is told to aim the mirror"
 
 test "a keeper who puts away the only mirror is told what's wrong" {
   tab = open_vault()
-  drag(tab, first_mirror, point(500.0, 780.0))
+  drag(tab, first_mirror, rack)
   expect tab.is_visible("Drag a mirror into the sunbeam, under the shaft.")
   tab.click("Begin")
   expect tab.is_visible("The sunbeam is missing your glass. Drag a mirror back into it.")
@@ -201,7 +201,7 @@ test "on a phone that's held sideways, glass can be moved while books are announ
   tab = open_vault()
   tab.resize(844, 390)
   finish_two_books(tab)
-  drag(tab, point(522.0, 185.0), point(500.0, 780.0))
+  drag(tab, pane_hook, rack)
   expect tab.count(css(".pane.hung")) == 0
 }
 

@@ -1,7 +1,8 @@
 // Closing time on vault 1's Monday, as the page shows it.
 import test_tabs { BrowserTab, css, wait }
 import ./helpers {
-  card, drag, first_mirror, light_at_evening, light_both, open_vault, queue, rack, touch_up,
+  card, drag, first_mirror, light_at_evening, light_both, open_vault, pane_hook, queue, rack,
+  touch_up,
 }
 import ./rules/geometry { point }
 
@@ -18,7 +19,7 @@ fn open_before_six(wim: Int, quill: Int = 0) -> BrowserTab {
   for page in 0..210 {
     if page == 110 { touch_up(tab) }
     if page == wim - 10 { drag(tab, first_mirror, rack) }
-    if page == max(quill - 10, 0) { drag(tab, point(522.0, 185.0), rack) }
+    if page == max(quill - 10, 0) { drag(tab, pane_hook, rack) }
     wait(100ms)
   }
 

@@ -1,7 +1,7 @@
 import test_tabs { BrowserTab, css, wait }
 import ./helpers {
-  after_short_monday, card, finish_two_books, first_mirror, light_both, open_saved, open_vault,
-  one_book_to_go, play_dark_day, position, save,
+  after_short_monday, begin_and_pause, bests, card, finish_two_books, first_mirror, light_both,
+  one_book_to_go, open_saved, open_vault, play_dark_day, position, save, start_day_over,
 }
 
 with test_tabs
@@ -45,8 +45,7 @@ test "saying yes brings back the dawn, and the day that was given up isn't count
   dawn = day_shown(tab)
   finish_two_books(tab)
   tab.click("Pause")
-  tab.click("Start the day over")
-  tab.click("Start over")
+  start_day_over(tab)
   expect tab.is_visible("6:00 am") and tab.is_visible("0 of 18 books finished")
   expect position(tab, ".hung") == first_mirror and tab.is_visible("No tally yet")
   expect day_shown(tab) == dawn
@@ -122,7 +121,7 @@ test "starting the week over asks first, at dawn, in a pause and at dusk, and ke
   tab.click("Start over")
   for _ in 0..2 {
     expect tab.is_visible("Monday · 0 of 36 this week") and card(tab, 0)[2] == "0 of 224 pages"
-    expect tab.texts(css(".vaults small")) == ["Best: 1 book", "Best week: 31 of 36"]
+    expect bests(tab) == ["Best: 1 book", "Best week: 31 of 36"]
     expect tab.is_visible("Begin")
     tab.reload()
   }
@@ -136,7 +135,7 @@ fn expect_asked_about(tab: BrowserTab, week: Str) {
 test "the question names the saved week, and is asked again if that changes before a yes" {
   set_time_limit(3m)
   tab = open_saved(after_short_monday())
-  for key in ["p", "p"] { tab.press(key) }
+  begin_and_pause(tab)
   save(tab, one_book_to_go())
   thursday = tab.stored(:local, "weeks")
   tab.click("Start the week over")
@@ -162,7 +161,7 @@ test "the question names the saved week, and is asked again if that changes befo
 test "Monday has no week to start over, at dawn or in a pause" {
   tab = open_vault()
   expect not tab.is_visible("Start the week over")
-  for key in ["p", "p"] { tab.press(key) }
+  begin_and_pause(tab)
   expect tab.is_visible("Start the day over") and not tab.is_visible("Start the week over")
 }
 
@@ -182,7 +181,7 @@ test "Back at dawn withdraws the question about the week, and the week stays" {
 test "a pause's three buttons are inside the picture on a phone either way up" {
   set_time_limit(2m)
   tab = open_saved(after_short_monday())
-  for key in ["p", "p"] { tab.press(key) }
+  begin_and_pause(tab)
   for (width, height) in [(320, 600), (390, 800), (844, 390), (667, 375), (568, 320), (568, 260)] {
     tab.resize(width, height)
     buttons = tab.bounding_boxes(css(".notice button"))

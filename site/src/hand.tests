@@ -1,7 +1,7 @@
 import test_tabs { BrowserTab, css, open_blank_tab, wait }
 import ./helpers {
-  dawn_beam, drag, first_mirror, first_pane, light_both, open_vault, point_to, position,
-  quills_globe, wims_globe,
+  dawn_beam, drag, first_mirror, first_pane, light_both, open_vault, pane_beam, pane_hook, point_to,
+  position, quills_globe, wims_globe,
 }
 
 with test_tabs
@@ -33,8 +33,8 @@ test "a pane gives half to each of two readers, and then the day begins" {
 // Lights both readers, but doesn't let go of the last drag.
 fn hold_beam_on_quill(tab: BrowserTab) {
   drag(tab, dawn_beam, wims_globe)
-  drag(tab, first_pane, point(522.0, 185.0))
-  point_to(tab, point(452.0, 162.0))
+  drag(tab, first_pane, pane_hook)
+  point_to(tab, pane_beam)
   tab.pointer_down()
   point_to(tab, quills_globe)
 }

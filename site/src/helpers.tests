@@ -31,6 +31,9 @@ pub fn open_vault(address: Str = "/") -> BrowserTab {
 pub const first_mirror = point(540.0, 262.0)
 pub const dawn_beam = point(350.0, 254.0)
 pub const first_pane = point(500.0, 766.0)
+pub const second_pane = point(558.0, 766.0)
+pub const pane_hook = point(522.0, 185.0)  // It's in the dawn's sunbeam, above the first mirror.
+pub const pane_beam = point(452.0, 162.0)  // A pane that's hung there sends its beam through this.
 pub const wims_globe = point(156.0, 318.0)
 pub const quills_globe = point(839.0, 318.0)
 pub const rack = point(500.0, 780.0)
@@ -44,6 +47,11 @@ pub fn drag(tab: BrowserTab, from: Vector, to: Vector) {
   tab.pointer_up()
 }
 
+// Drags the brass ring of the nth glass that's hung.
+pub fn aim(tab: BrowserTab, at: Vector, nth: Int = 1) {
+  drag(tab, position(tab, ":nth-child({nth} of .handle) circle"), at)
+}
+
 pub fn press_all(tab: BrowserTab, presses: [(Str, Int)]) {
   for (key, times) in presses {
     for _ in 0..times { tab.press(key) }
@@ -53,8 +61,8 @@ pub fn press_all(tab: BrowserTab, presses: [(Str, Int)]) {
 // Lights Wim with the mirror, and Quill with a pane in the sunbeam above it. That begins the day.
 pub fn light_both(tab: BrowserTab) {
   drag(tab, dawn_beam, wims_globe)
-  drag(tab, first_pane, point(522.0, 185.0))
-  drag(tab, point(452.0, 162.0), quills_globe)
+  drag(tab, first_pane, pane_hook)
+  drag(tab, pane_beam, quills_globe)
 }
 
 pub fn position(tab: BrowserTab, selector: Str) -> Vector {
@@ -84,23 +92,36 @@ pub fn play_short_monday(tab: BrowserTab) {
   touch_up(tab)
   wait(11.25s)
   drag(tab, first_mirror, rack)
-  drag(tab, point(522.0, 185.0), rack)
+  drag(tab, pane_hook, rack)
   wait(163s)
+}
+
+// Puts the only hung glass away, and begins.
+pub fn begin_dark_day(tab: BrowserTab) { press_all(tab, [("1", 1), ("x", 1), ("p", 1)]) }
+
+// Swings the mirror's beam onto Wim's globe, and begins.
+pub fn begin_by_keys(tab: BrowserTab) { press_all(tab, [("1", 1), ("shift+a", 1), ("p", 1)]) }
+
+pub fn begin_and_pause(tab: BrowserTab) { press_all(tab, [("p", 2)]) }
+
+// From a pause, asks to start the day over, and says yes.
+pub fn start_day_over(tab: BrowserTab) {
+  for label in ["Start the day over", "Start over"] { tab.click(label) }
 }
 
 // This allows for closing time, in case somebody is on their last pages.
 pub fn play_dark_day(tab: BrowserTab) {
-  for key in ["1", "x", "p"] { tab.press(key) }
+  begin_dark_day(tab)
   wait(184s)
 }
 
 // Hangs a pane and a mirror in the evening's sunbeam, and lights Wim's alcove and maybe Quill's.
 pub fn light_at_evening(tab: BrowserTab, is_quill_lit: Bool = false) {
   drag(tab, point(268.0, 766.0), point(455.0, 262.0))
-  drag(tab, position(tab, ".handle circle"), wims_globe)
+  aim(tab, wims_globe)
   if not is_quill_lit { return }
   drag(tab, first_pane, point(479.0, 185.0))
-  drag(tab, position(tab, ":nth-child(2 of .handle) circle"), quills_globe)
+  aim(tab, quills_globe, nth: 2)
 }
 
 // Saves a week, as another tab would.
@@ -151,7 +172,7 @@ pub fn begin_with_wims_alcove(tab: BrowserTab) {
   drag(tab, dawn_beam, wims_globe)
   tab.click("Begin")
   wait(10s)
-  drag(tab, position(tab, ".handle circle"), wims_globe)
+  aim(tab, wims_globe)
   wait(9s)
 }
 
@@ -166,3 +187,5 @@ pub fn card(tab: BrowserTab, alcove: Int) -> List<Text> {
 pub fn queue(tab: BrowserTab, alcove: Int) -> List<Text> {
   tab.texts(css(".desks li:nth-child({alcove + 1}) > small"))
 }
+
+pub fn bests(tab: BrowserTab) -> List<Text> { tab.texts(css(".vaults small")) }

@@ -1,5 +1,5 @@
 import test_tabs { css, wait }
-import ./helpers { first_mirror, open_vault, position, press_all }
+import ./helpers { first_mirror, open_vault, position, press_all, start_day_over }
 
 with test_tabs
 
@@ -34,8 +34,7 @@ test "the keys move nothing in a pause, and nothing is picked after starting ove
   tab = open_vault()
   press_all(tab, [("1", 1), ("p", 2), ("left", 1), ("2", 1)])
   expect position(tab, ".hung") == first_mirror
-  tab.click("Start the day over")
-  tab.click("Start over")
+  start_day_over(tab)
   tab.press("left")
   expect position(tab, ".hung") == first_mirror
 }

@@ -1,8 +1,8 @@
 import test_tabs { css, wait }
 import ./helpers {
-  after_short_monday, card, drag, first_mirror, light_both, open_saved, open_vault, queue, touch_up,
+  after_short_monday, card, drag, first_mirror, light_both, open_saved, open_vault, queue, rack,
+  touch_up,
 }
-import ./rules/geometry { point }
 import ./rules/weeks { SavedWeek }
 
 with test_tabs
@@ -65,7 +65,7 @@ test "pages turn ten a second, and are kept when the light goes" {
   light_both(tab)
   wait(5.05s)
   expect card(tab, 0)[2] == "50 of 224 pages"
-  drag(tab, first_mirror, point(500.0, 780.0))
+  drag(tab, first_mirror, rack)
   wait(5s)
   expect card(tab, 0)[2..] == ["50 of 224 pages", "Needs 15 candles"]
   expect tab.attribute(css(".is-dark .read"), "stroke-dasharray") == "50 224"

@@ -1,6 +1,8 @@
 import test_tabs { BrowserTab, css, wait }
-import ./helpers { drag, first_mirror, first_pane, open_on_touch_screen, open_saved, position }
-import ./rules/geometry { point }
+import ./helpers {
+  aim, drag, first_mirror, first_pane, open_on_touch_screen, open_saved, pane_hook, second_pane,
+}
+import ./rules/geometry { Vector, point }
 import ./rules/keeper { monday }
 import ./rules/weeks { Bookmark, SavedWeek, Week }
 
@@ -17,20 +19,16 @@ fn tuesday_with(time_left: [(Str, Int)]) -> SavedWeek {
   SavedWeek { vault: 1, days_played: 1, bookmarks }
 }
 
-// Drags the ring of the nth glass that's hung to an alcove's globe.
-fn aim(tab: BrowserTab, nth: Int, alcove: Int) {
-  globe = monday(1).vault.alcoves[alcove].globe()
-  drag(tab, position(tab, ":nth-child({nth} of .handle) circle"), globe)
-}
+fn globe_of(alcove: Int) -> Vector { monday(1).vault.alcoves[alcove].globe() }
 
 // Lights Wim, Quill, Vesna and Odile.
 fn light_four(tab: BrowserTab) {
   drag(tab, first_mirror, point(570.0, 345.0))
-  drag(tab, first_pane, point(522.0, 185.0))
-  drag(tab, point(558.0, 766.0), point(543.0, 265.0))
-  for (nth, alcove) in [(2, 0), (3, 1), (1, 2)] { aim(tab, nth, alcove) }
+  drag(tab, first_pane, pane_hook)
+  drag(tab, second_pane, point(543.0, 265.0))
+  for (nth, alcove) in [(2, 0), (3, 1), (1, 2)] { aim(tab, globe_of(alcove), nth: nth) }
   drag(tab, point(616.0, 766.0), point(339.0, 251.0))
-  aim(tab, 4, 5)
+  aim(tab, globe_of(5), nth: 4)
 }
 
 // This stops between two frames, so that `watch` doesn't look just as an announcement comes or
@@ -134,12 +132,12 @@ test "however close together all six alcoves finish, each book shows for three s
 
   // The last two need more light, so they get the whole beam in turn.
   for key in ["5", "x", "6", "x", "7", "x"] { tab.press(key) }
-  aim(tab, 1, 3)
+  aim(tab, globe_of(3))
   watch_until_finished(tab, 5, edit shown)
   relay = monday(1).vault.alcoves[4].spot(-130.0, 52.0)
   drag(tab, point(326.0, 766.0), relay)
-  drag(tab, position(tab, ":nth-child(1 of .handle) circle"), relay)
-  aim(tab, 2, 4)
+  aim(tab, relay)
+  aim(tab, globe_of(4), nth: 2)
   watch_until_finished(tab, 6, edit shown)
 
   watch(tab, 40, edit shown)

@@ -1,13 +1,11 @@
 import test_tabs { BrowserTab, css, wait }
 import ./helpers {
-  dawn_beam, drag, last_friday, one_book_to_go, open_saved, open_vault, play_dark_day,
-  play_short_monday, wims_globe,
+  bests, dawn_beam, drag, last_friday, open_saved, open_vault, play_dark_day, play_short_monday,
+  wims_globe,
 }
 import ./rules/weeks { SavedWeek }
 
 with test_tabs
-
-fn bests(tab: BrowserTab) -> List<Text> { tab.texts(css(".vaults small")) }
 
 // Friday's dawn, with one page of the week left to read, and low bests.
 fn open_with_one_page_to_go() -> BrowserTab {
@@ -106,7 +104,7 @@ test "a best week is believed just when it's in range, and no other best goes wi
 
 test "a week's end replaces damaged bests with lower real ones, and leaves other vaults' alone" {
   set_time_limit(3m)
-  tab = open_saved(SavedWeek { ..one_book_to_go(), days_played: 4 })
+  tab = open_saved(last_friday(4))
   save_bests(tab, "19", each(`{"short":36}`, `{"full":["thursday",180001]}`))
   tab.set_frame_rate(4)
   play_dark_day(tab)

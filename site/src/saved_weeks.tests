@@ -1,9 +1,9 @@
 import json
 import test_tabs { BrowserTab, css, wait }
 import ./helpers {
-  after_short_monday, card, dawn_beam, drag, finish_two_books, first_mirror, first_pane, point_to,
-  save, open_saved, open_vault, one_book_to_go, play_dark_day, play_short_monday, position,
-  press_all, queue, wims_globe,
+  after_short_monday, begin_and_pause, begin_dark_day, bests, card, dawn_beam, drag,
+  finish_two_books, first_mirror, first_pane, one_book_to_go, open_saved, open_vault, play_dark_day,
+  play_short_monday, point_to, position, queue, save, start_day_over, wims_globe,
 }
 
 with test_tabs
@@ -58,8 +58,7 @@ test "Tuesday waits for Begin or P, and starting it over brings back its own mor
   expect tab.count(css(".sitter")) == 6
 
   tab.click("Pause")
-  tab.click("Start the day over")
-  tab.click("Start over")
+  start_day_over(tab)
   expect_tuesday(tab)
 }
 
@@ -114,7 +113,7 @@ test "another tab's dusk brings a dawn up to date, and warns a day that has begu
   expect begun.texts(css(".alert"))
     == ["This day wasn't kept: the saved week had changed since its dawn."]
   expect begun.is_visible("2 of 18 books finished")
-  expect begun.texts(css(".vaults small")) == ["Best: 0 books"]
+  expect bests(begun) == ["Best: 0 books"]
 }
 
 type Elsewhere = nothing | other_vault | tuesday | thursday | ended | unreadable
@@ -133,10 +132,6 @@ table morning_after(elsewhere: Elsewhere) -> Str {
   :tuesday  => "Tuesday · 1 of 36 this week"
   :thursday => "Thursday · 35 of 36 this week"
   else      => "Monday · 0 of 36 this week"
-}
-
-fn start_day_over(tab: BrowserTab) {
-  for label in ["Start the day over", "Start over"] { tab.click(label) }
 }
 
 type Step = save(Elsewhere) | save_while_frozen(Elsewhere) | hang_pane | begin | start_day_over
@@ -189,7 +184,7 @@ test "whatever is saved before or behind the question, a yes throws away only th
   for before in Elsewhere.all {
     for behind in Elsewhere.all {
       tab.store(:local, "weeks", stored_text(:tuesday))
-      if is_paused { press_all(tab, [("p", 2)]) }
+      if is_paused { begin_and_pause(tab) }
 
       // A dawn that heard of this could go back to Monday, which has no such button.
       tab.store(:local, "weeks", stored_text(before), is_heard: is_heard and is_paused)
@@ -214,7 +209,7 @@ test "whatever is saved before or behind the question, a yes throws away only th
 test "a tab that hasn't yet heard of another's dusk doesn't save over it" {
   set_time_limit(3m)
   tab = open_vault()
-  for key in ["1", "x", "p"] { tab.press(key) }
+  begin_dark_day(tab)
   tab.store(:local, "weeks", "[{json.encode(after_short_monday())}]", is_heard: false)
   wait(184s)
   expect tab.has_text(css(".alert"), "This day wasn't kept") and tab.is_visible("No tally yet")

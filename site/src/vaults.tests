@@ -1,5 +1,5 @@
 import test_tabs { BrowserTab, css, wait }
-import ./helpers { card, load, open_vault, queue }
+import ./helpers { begin_by_keys, begin_dark_day, card, load, open_vault, queue }
 import ./rules/weeks { Bookmark, SavedWeek }
 
 with test_tabs
@@ -78,7 +78,7 @@ test "Back and Forward ask before they end a day, and staying keeps its pages" {
   tab.click("Previous vault")
   tab.click("Next vault")
   tab.back()
-  for key in ["1", "shift+a", "p"] { tab.press(key) }
+  begin_by_keys(tab)
   wait(2.05s)
   if each(false, true) { tab.click("Pause") }
 
@@ -95,7 +95,7 @@ test "Back and Forward ask before they end a day, and staying keeps its pages" {
 test "staying at Back's question leaves the day paused" {
   tab = open_vault()
   for label in ["Next vault", "Previous vault"] { tab.click(label) }
-  for key in ["1", "shift+a", "p"] { tab.press(key) }
+  begin_by_keys(tab)
   wait(2.55s)
   expect tab.is_visible("6:10 am") and tab.is_visible("25 of 224 pages")
   cards = tab.texts(css(".desks li"))
@@ -119,7 +119,7 @@ test "a day's tally leaves another vault's best as it was" {
   set_time_limit(3m)
   tab = open_vault()
   tab.store(:local, "records", `[{"vault":2,"books":7}]`)
-  for key in ["1", "x", "p"] { tab.press(key) }
+  begin_dark_day(tab)
   wait(181s)
   expect tab.is_visible("Best: 0 books")
   tab.click("Next vault")

@@ -1,7 +1,7 @@
 import test_tabs { BrowserTab, css, wait }
 import ../helpers {
-  begin_with_wims_alcove, drag, first_mirror, light_both, one_book_to_go, open_saved, open_vault,
-  play_short_monday, rack,
+  begin_with_wims_alcove, bests, drag, first_mirror, light_both, one_book_to_go, open_saved,
+  open_vault, play_short_monday, rack, start_day_over,
 }
 
 with test_tabs
@@ -33,7 +33,7 @@ test "the tally lists a finished book and a begun one, and the next morning clea
   expect tab.texts(css(".shares .globes")) == ["9% on the globes"]
   expect tab.attribute(css(".bar .globes"), "style") == "width: 9%;"
 
-  expect tab.texts(css(".vaults small")) == ["Best: 1 book"]
+  expect bests(tab) == ["Best: 1 book"]
   expect tab.texts(css(".week :is(h3, dd)"))
     == ["Monday · 1 of 36 this week", "1", "–", "–", "–", "–"]
   expect not tab.is_visible("Play again")
@@ -64,8 +64,7 @@ test "a day with no glass has an empty tally, and a picture that can be saved" {
   light_both(tab)
   wait(10s)
   tab.click("Pause")
-  tab.click("Start the day over")
-  tab.click("Start over")
+  start_day_over(tab)
 
   drag(tab, first_mirror, rack)
   tab.click("Begin")

@@ -1,7 +1,7 @@
 import test_tabs { BrowserTab, css, wait }
 import ../helpers {
-  after_short_monday, begin_with_wims_alcove, card, drag, first_mirror, light_at_evening, load,
-  one_book_to_go, rack, open_saved, play_dark_day, save,
+  after_short_monday, begin_by_keys, begin_with_wims_alcove, bests, card, drag, first_mirror,
+  last_friday, light_at_evening, load, one_book_to_go, open_saved, play_dark_day, rack, save,
 }
 import ../rules/weeks { SavedWeek }
 
@@ -16,7 +16,7 @@ test "after four dark days the week ends on Friday, and playing again gives Mond
     if i > 0 {
       expect tab.is_visible("{Weekday.all[i].label} · 1 of 36 this week")
       expect by_day(tab) == ["1"] + List<Text>.filled(i, "0") + List<Text>.filled(4 - i, "–")
-      expect tab.texts(css(".vaults small")) == ["Best: 0 books"]
+      expect bests(tab) == ["Best: 0 books"]
       expect tab.is_visible("Start the week over")
       tab.click("On to {day}")
     }
@@ -46,18 +46,17 @@ test "the 36th book ends the week, and neither a shorter week nor a later finish
   expect tab.is_visible("Monday · 0 of 36 this week")
 
   // On these Fridays, Oren has 75 pages left.
-  var friday = SavedWeek { ..one_book_to_go(), days_played: 4 }
-  friday.bookmarks[30] = :unfinished(12_900)
+  friday = last_friday(129)
   load(tab, friday)
   play_dark_day(tab)
   expect tab.is_visible("35 of 36 books this week")
   load(tab, friday)
-  for key in ["1", "shift+a", "p"] { tab.press(key) }
+  begin_by_keys(tab)
   wait(8s)
   expect tab.is_visible("All 36 books, by Friday 6:30 am")
   expect tab.is_visible("Best week: Thursday 7:20 am")
   tab.click("Next vault")
-  expect tab.texts(css(".vaults small")) == ["No tally yet"]
+  expect bests(tab) == ["No tally yet"]
 }
 
 test "at a week's end, the button doesn't undo a week that another tab has begun since" {
@@ -69,13 +68,6 @@ test "at a week's end, the button doesn't undo a week that another tab has begun
   expect tab.is_visible("1 of 36 books this week") and not tab.is_visible("Play again")
   tab.click("On to Tuesday")
   expect tab.is_visible("Tuesday · 1 of 36 this week")
-}
-
-// Friday's dawn, when Oren is the last reader, and has read this many of 204 pages.
-fn open_last_friday(pages: Int) -> BrowserTab {
-  var friday = SavedWeek { ..one_book_to_go(), days_played: 4 }
-  friday.bookmarks[30] = :unfinished(100 * pages)
-  open_saved(friday)
 }
 
 fn expect_first_and_largest(tab: BrowserTab, result: Str, count: Str) {
@@ -96,7 +88,7 @@ fn expect_first_and_largest(tab: BrowserTab, result: Str, count: Str) {
 
 test "the 36th book can be finished at Friday's closing time, and the result is first and largest" {
   set_time_limit(5m)
-  tab = open_last_friday(182)
+  tab = open_saved(last_friday(182))
   drag(tab, first_mirror, rack)
   tab.click("Begin")
   wait(179s)
@@ -114,7 +106,7 @@ test "the 36th book can be finished at Friday's closing time, and the result is 
 
 test "the result of a week that fell short is first and largest too" {
   set_time_limit(5m)
-  tab = open_last_friday(0)
+  tab = open_saved(last_friday(0))
   play_dark_day(tab)
   expect_first_and_largest(tab, "35 of 36 books this week", "0 of 1 book finished")
 }

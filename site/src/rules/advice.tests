@@ -1,6 +1,6 @@
 import ./aiming
 import ./geometry
-import ./keeper { monday }
+import ./keeper { GlassId, monday }
 
 fn reading_count(day: Day) -> Int {
   desks.survey(day, day.legs()).count(desk => desk.status() == :reading)
@@ -20,8 +20,6 @@ test "in any vault, the dawn's three tips get both readers reading" (seed: u16) 
   for _ in 0..3 { expect follow_tip(edit day) }
   expect reading_count(day) == 2
 }
-
-type GlassId = Int where 0 <= it < 9
 
 test "however glass is set in the sunbeam, the drags that the tips show help, and soon end" (
   seed: u8,

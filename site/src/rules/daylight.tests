@@ -1,7 +1,7 @@
 import ./aiming
 import ./geometry { Vector, point }
 import ./grips
-import ./keeper { monday, relay_to, six_pm, tend, wait_for_dusk }
+import ./keeper { GlassId, monday, relay_to, six_pm, tend, wait_for_dusk }
 
 // The first mirror is set to throw the dawn on the upper left globe.
 fn lit_day(seed: Int) -> Day {
@@ -106,8 +106,6 @@ fn expect_clear_of_walkers(day: Day) {
     }
   }
 }
-
-type GlassId = Int where 0 <= it < glassware.glass_count
 
 test "wherever glass is hung, a beam that's aimed at a walker never goes through them" (
   seed: u8,

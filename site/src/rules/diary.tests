@@ -1,6 +1,6 @@
 import ./keeper { short_monday, tend, wait_for_dusk }
 
-fn after_short_monday() -> List<SavedWeek> {
+fn diary_of_short_monday() -> List<SavedWeek> {
   var saved = List<SavedWeek>()
   expect keep(edit saved, Week(1), short_monday())
   saved
@@ -13,7 +13,7 @@ fn keep_dark_day(edit saved: List<SavedWeek>, week: Week) -> Bool {
 }
 
 test "a saved week comes back as it was, and belongs to its own vault" {
-  var saved = after_short_monday()
+  var saved = diary_of_short_monday()
   expect upcoming(saved, 2) == Week(2) and keep_dark_day(edit saved, Week(2))
   expect upcoming(saved, 1) == Week(1).after(short_monday())
   expect forget(edit saved, upcoming(saved, 1))
@@ -21,7 +21,7 @@ test "a saved week comes back as it was, and belongs to its own vault" {
 }
 
 test "a week that has ended is followed by a new Monday, and its Friday can't be kept twice" {
-  var saved = after_short_monday()
+  var saved = diary_of_short_monday()
   for _ in 0..3 { expect keep_dark_day(edit saved, upcoming(saved, 1)) }
   friday = upcoming(saved, 1)
   expect keep_dark_day(edit saved, friday) and not keep_dark_day(edit saved, friday)
@@ -31,7 +31,7 @@ test "a week that has ended is followed by a new Monday, and its Friday can't be
 }
 
 test "a Tuesday isn't kept in a week that was started over, even once that has reached Tuesday" {
-  var saved = after_short_monday()
+  var saved = diary_of_short_monday()
   old_week = upcoming(saved, 1)
   expect forget(edit saved, old_week)
   expect not keep_dark_day(edit saved, old_week)
@@ -40,7 +40,7 @@ test "a Tuesday isn't kept in a week that was started over, even once that has r
 }
 
 test "a saved week that doesn't fit its vault's list gives Monday" {
-  var saved = after_short_monday()
+  var saved = diary_of_short_monday()
   edit week = saved[0]
   match each(0..7) {
     0 => week.days_played = -1
@@ -53,7 +53,7 @@ test "a saved week that doesn't fit its vault's list gives Monday" {
   }
 
   expect upcoming(saved, 1) == Week(1) and keep(edit saved, Week(1), short_monday())
-  expect saved == after_short_monday()
+  expect saved == diary_of_short_monday()
 }
 
 type Tab = left | middle | right

@@ -1,10 +1,13 @@
-// A keeper's moves, which the tests of the rules share.
+// The days and the keeper's moves that the tests of the rules share.
 import ./aiming
 import ./daylight { Day }
 import ./geometry { point }
+import ./glassware
 import ./masonry
 import ./sun
 import ./weeks { Week }
+
+pub type GlassId = Int where 0 <= it < glassware.glass_count
 
 pub fn monday(vault: Int) -> Day { Week(vault).morning() }
 

@@ -1,15 +1,13 @@
 import test_tabs { BrowserTab, css, wait }
 import ../helpers {
-  card, dawn_beam, drag, first_mirror, first_pane, open_vault, position, quills_globe, wims_globe,
+  aim, card, dawn_beam, drag, first_mirror, first_pane, open_vault, pane_beam, pane_hook, position,
+  quills_globe, rack, second_pane, wims_globe,
 }
-import ../rules/geometry { Vector, point }
+import ../rules/geometry { point }
 
 with test_tabs
 
 const middle_left_globe = point(172.0, 498.0)
-
-// Drags the only hung glass's beam by its brass ring.
-fn aim(tab: BrowserTab, at: Vector) { drag(tab, position(tab, ".handle circle"), at) }
 
 test "an empty alcove's globe glows, with a caption, for as long as a beam is on it" {
   tab = open_vault()
@@ -22,10 +20,10 @@ test "an empty alcove's globe glows, with a caption, for as long as a beam is on
   expect tab.count(css(".glowing :is(.need, .gauge, .read, .unread)")) == 0
   expect tab.count(css(".nook.is-vacant")) == 4 and tab.is_visible("Begin")
 
-  drag(tab, first_pane, point(522.0, 185.0))
+  drag(tab, first_pane, pane_hook)
   expect card(tab, 2) == ["Empty, lit by 30 candles"]
 
-  drag(tab, first_mirror, point(500.0, 780.0))
+  drag(tab, first_mirror, rack)
   expect card(tab, 2) == ["Empty"] and tab.count(css(".glowing, .aura")) == 0
   expect tab.texts(css(".plaque")) == ["Needs 15 candles", "Needs 15 candles"]
 }
@@ -54,13 +52,13 @@ test "a globe glows for a reader who is on the way, and no page turns until they
 test "light on an empty alcove doesn't keep the day from beginning" {
   tab = open_vault()
   drag(tab, dawn_beam, wims_globe)
-  drag(tab, first_pane, point(522.0, 185.0))
+  drag(tab, first_pane, pane_hook)
 
   // A second pane, in the mirror's beam, sends half of Wim's light to the middle right globe.
-  drag(tab, point(558.0, 766.0), point(380.0, 285.0))
-  drag(tab, position(tab, ":nth-child(3 of .handle) circle"), point(837.0, 498.0))
+  drag(tab, second_pane, point(380.0, 285.0))
+  aim(tab, point(837.0, 498.0), nth: 3)
   expect card(tab, 3) == ["Empty, lit by 15 candles"] and tab.is_visible("Begin")
-  drag(tab, point(452.0, 162.0), quills_globe)
+  drag(tab, pane_beam, quills_globe)
   expect card(tab, 3) == ["Empty, lit by 15 candles"] and tab.is_visible("Pause")
 }
 

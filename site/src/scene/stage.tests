@@ -1,7 +1,7 @@
 import test_tabs { BrowserTab, css, wait }
 import ../helpers {
-  after_short_monday, drag, first_pane, lines_of, open_saved, open_vault, position, press_all,
-  wims_globe,
+  after_short_monday, begin_dark_day, drag, first_pane, lines_of, open_saved, open_vault, pane_hook,
+  position, press_all, wims_globe,
 }
 import ../rules/geometry { point }
 import ../rules/keeper { monday }
@@ -16,7 +16,7 @@ fn opacity(tab: BrowserTab, selector: Str) -> Text {
 
 test "a beam is drawn dimmer once it has been split" {
   tab = open_vault()
-  drag(tab, first_pane, point(522.0, 185.0))
+  drag(tab, first_pane, pane_hook)
 
   // These are 0.95 times the square roots of 6/9 and 3/9.
   expect opacity(tab, ":nth-child(1 of .rays)") == "0.78"
@@ -27,7 +27,7 @@ test "in the hour that Tuesday's forecast names, a cloud covers the sun and dims
   set_time_limit(2m)
   tab = open_saved(after_short_monday())
   expect tab.is_visible("Forecast: 1 cloudy hour, at 10 am.")
-  for key in ["1", "x", "p"] { tab.press(key) }
+  begin_dark_day(tab)
   wait(22.5s)
   for candles in [103, 116, 62, 129, 129, 125, 116, 103] {
     wait(15s)
