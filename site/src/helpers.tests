@@ -178,6 +178,25 @@ pub fn begin_with_wims_alcove(tab: BrowserTab) {
 
 pub fn after_short_monday() -> SavedWeek { Week(1).after(keeper.short_monday()).saved() }
 
+// What another tab may have left in the browser.
+pub type Elsewhere = nothing | other_vault | tuesday | thursday | ended | unreadable
+
+// What's in the browser, and the morning that a reload would then show.
+pub table stored_text(elsewhere: Elsewhere) -> Text {
+  :nothing     => "[]"
+  :other_vault => json.encode([Week(2).saved()])
+  :tuesday     => json.encode([after_short_monday()])
+  :thursday    => json.encode([Week(2).saved(), one_book_to_go()])
+  :ended       => json.encode([SavedWeek { ..one_book_to_go(), days_played: 5 }])
+  :unreadable  => "moths"
+}
+
+pub table morning_after(elsewhere: Elsewhere) -> Str {
+  :tuesday  => "Tuesday · 1 of 36 this week"
+  :thursday => "Thursday · 35 of 36 this week"
+  else      => "Monday · 0 of 36 this week"
+}
+
 // What a card says of its alcove's reader and light.
 pub fn card(tab: BrowserTab, alcove: Int) -> List<Text> {
   tab.texts(css(".desks li:nth-child({alcove + 1}) > :not(small)"))

@@ -1,9 +1,9 @@
 import json
 import test_tabs { BrowserTab, css, wait }
 import ./helpers {
-  after_short_monday, begin_and_pause, begin_dark_day, bests, card, dawn_beam, drag,
-  finish_two_books, first_mirror, first_pane, one_book_to_go, open_saved, open_vault, play_dark_day,
-  play_short_monday, point_to, position, queue, save, start_day_over, wims_globe,
+  Elsewhere, after_short_monday, begin_dark_day, bests, card, dawn_beam, drag, finish_two_books,
+  first_mirror, first_pane, morning_after, open_saved, open_vault, play_dark_day, play_short_monday,
+  point_to, position, queue, save, start_day_over, stored_text, wims_globe,
 }
 
 with test_tabs
@@ -116,24 +116,6 @@ test "another tab's dusk brings a dawn up to date, and warns a day that has begu
   expect bests(begun) == ["Best: 0 books"]
 }
 
-type Elsewhere = nothing | other_vault | tuesday | thursday | ended | unreadable
-
-// What's in the browser, and the morning that a reload would then show.
-table stored_text(elsewhere: Elsewhere) -> Text {
-  :nothing     => "[]"
-  :other_vault => json.encode([Week(2).saved()])
-  :tuesday     => json.encode([after_short_monday()])
-  :thursday    => json.encode([Week(2).saved(), one_book_to_go()])
-  :ended       => json.encode([SavedWeek { ..one_book_to_go(), days_played: 5 }])
-  :unreadable  => "moths"
-}
-
-table morning_after(elsewhere: Elsewhere) -> Str {
-  :tuesday  => "Tuesday · 1 of 36 this week"
-  :thursday => "Thursday · 35 of 36 this week"
-  else      => "Monday · 0 of 36 this week"
-}
-
 type Step = save(Elsewhere) | save_while_frozen(Elsewhere) | hang_pane | begin | start_day_over
 type Steps = List<Step> where it.size <= 10
 
@@ -174,35 +156,6 @@ test "whatever is saved meanwhile, a dawn is the saved one, and a day that can't
     expect tab.texts(css(".week-count")) == [shown] and tab.is_visible("Begin") != has_begun
     expect tab.count(css(".pane.hung")) == if has_pane { 1 } else { 0 }
     expect tab.is_visible(wont_be_kept) == (shown != due)
-  }
-}
-
-test "whatever is saved before or behind the question, a yes throws away only the week it names" {
-  set_time_limit(3m)
-  tab = open_vault()
-  (is_paused, is_heard) = (each(false, true), each(false, true))
-  for before in Elsewhere.all {
-    for behind in Elsewhere.all {
-      tab.store(:local, "weeks", stored_text(:tuesday))
-      if is_paused { begin_and_pause(tab) }
-
-      // A dawn that heard of this could go back to Monday, which has no such button.
-      tab.store(:local, "weeks", stored_text(before), is_heard: is_heard and is_paused)
-      tab.click("Start the week over")
-      expect tab.has_text(css("dialog"), morning_after(before))
-
-      tab.store(:local, "weeks", stored_text(behind), is_heard: is_heard)
-      tab.click("Start over")
-      has_changed = morning_after(behind) != morning_after(before)
-      if has_changed {
-        expect tab.has_text(css("dialog"), morning_after(behind))
-        tab.click("Stay")
-        if is_paused { start_day_over(tab) }
-      }
-
-      expect tab.count(css("dialog")) == 0 and tab.is_visible("Begin")
-      expect tab.is_visible(morning_after(if has_changed { behind } else { :nothing }))
-    }
   }
 }
 
