@@ -1,7 +1,6 @@
 // Daylight for the Vault: a game about relaying one sunbeam among the readers of a buried library.
 import router
 import widgets/dialog
-import widgets/toasts
 import ./chime { SoundButton }
 import ./clock
 import ./dusk/print { Print }
@@ -11,6 +10,8 @@ import ./help { Help }
 import ./keys
 import ./ledger { Ledger }
 import ./mornings
+import ./news { News }
+import ./notice { Notice }
 import ./questions
 import ./rules/diary
 import ./saved_weeks
@@ -71,21 +72,6 @@ view Page() {
     </aside>
     <LeavingGuard/>
     <dialog.ConfirmDialog/>
-    <toasts.ToastList/>
+    <News/>
   </main>
-}
-
-view Notice() {
-  if game.dawn_tip is some(tip) {
-    <p class="notice" class.forecast={game.today != :monday} role="status">{tip.words}</p>
-  } else if game.phase == :paused {
-    <div class="notice">
-      <p role="status">"The sun stands still."</p>
-      <button class="primary" on.click={game.run()}>"Carry on"</button>
-      <button class="ghost" on.click={mornings.start_day()}>"Start the day over"</button>
-      if game.today != :monday {
-        <button class="ghost" on.click={mornings.start_week_over()}>"Start the week over"</button>
-      }
-    </div>
-  }
 }

@@ -1,7 +1,7 @@
 // The keeper's ledger, which stands beside the vault during the day.
 import icons { Icon }
 import ./game
-import ./mornings
+import ./mornings { StartWeekOverButton }
 import ./rules/advice
 import ./rules/desks { Desk }
 import ./rules/roster { readers_in_a_week }
@@ -28,9 +28,7 @@ pub view Ledger() {
   <ul class="desks" aria-label="Alcoves">
     for desk in game.all_desks { <Card desk={desk}/> }
   </ul>
-  if game.phase == :dawn and game.today != :monday {
-    <button class="ghost" on.click={mornings.start_week_over()}>"Start the week over"</button>
-  }
+  if game.phase == :dawn and game.today != :monday { <StartWeekOverButton/> }
 }
 
 view Hour() {

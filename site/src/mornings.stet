@@ -22,7 +22,11 @@ pub action start_day() {
   if await questions.may_give_up_day("Start the day over?", "Start over") { load_for_button() }
 }
 
-pub action start_week_over() {
+pub view StartWeekOverButton() {
+  <button class="ghost" on.click={start_week_over()}>"Start the week over"</button>
+}
+
+action start_week_over() {
   skip if running
 
   // If the saved week changes behind the question, a yes throws nothing away, and it's asked again.

@@ -2,7 +2,7 @@
 import widgets/toasts
 import ./rules/reading { Reader }
 
-// A third would cover Pause on a short phone. style.css has this number too.
+// A third would cover Pause on a short phone. news.css has this number too.
 const most_at_once = 2
 const duration = 3s
 
@@ -24,3 +24,5 @@ action show(text: Text) {
   await sleep(duration)
   @showing -= 1
 }
+
+pub view News() { <toasts.ToastList class="news"/> }

@@ -13,7 +13,7 @@ h3 { margin: 0 0 0.4rem; font: 1.15rem var(--font-heading); }
 .shares li::marker { color: var(--share); }
 
 .choices { display: flex; flex-wrap: wrap; gap: 0.4rem; }
-.choices button { flex: 1; }
-.choices .ghost { flex-basis: 100%; }
+.choices :global(button) { flex: 1; }
+.choices :global(.ghost) { flex-basis: 100%; }
 .books { max-height: max(10rem, 100svh - 36rem); font-size: 0.8rem; }
 .books :global(:is(td, th)) { height: auto; padding: 0.25rem 0.4rem; font-size: 0.8rem; white-space: nowrap; }

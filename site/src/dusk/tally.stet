@@ -3,7 +3,7 @@ import fields
 import icons { Icon }
 import extra/data_table
 import ../game
-import ../mornings
+import ../mornings { StartWeekOverButton }
 import ../rules/reading { Reader }
 import ../rules/sun
 import ../shelf { Shelf }
@@ -56,9 +56,7 @@ pub view Tally(evening: Evening) {
     <button on.click={print.save("daylight-vault-{vaults.number}-{game.today.name}.svg")}>
       <Icon name={icons.download}/>"Save picture"
     </button>
-    if mornings.next_weekday != :monday {
-      <button class="ghost" on.click={mornings.start_week_over()}>"Start the week over"</button>
-    }
+    if mornings.next_weekday != :monday { <StartWeekOverButton/> }
   </div>
   <Books/>
 }
