@@ -21,8 +21,9 @@ pub fn is_upcoming(saved: [SavedWeek], week: Week) -> Bool {
   upcoming(saved, week.seed).saved() == week.saved()
 }
 
-// Saves a day that began as `week`'s morning. Returns false, and changes nothing, if another tab
-// has moved the saved week on or started it over since then.
+// Saves a day that began as `week`'s morning. Returns false, and changes nothing, if the saved week
+// has been moved on or started over since then. Another tab can do that, and so can a later visit
+// in this one, from which Back returns to the page as it was left.
 pub fn keep(edit saved: List<SavedWeek>, week: Week, day: Day) -> Bool {
   require not week.is_over() and week.leads_to(day)
   claim result == (upcoming(old saved, week.seed).saved() == week.saved())

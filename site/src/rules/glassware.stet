@@ -46,10 +46,6 @@ pub fn full_set(edit rng: Rng) -> List<Glass> {
   glasses
 }
 
-pub fn Glass.name(self) -> Text {
-  if @silvering == :mirror { "Mirror {@id + 1}" } else { "Pane {@id + 1 - mirror_count}" }
-}
-
 pub fn Glass.is_hung(self) -> Bool { @hook is not none }
 pub fn Glass.center(self) -> Vector { @hook else @slot() }
 

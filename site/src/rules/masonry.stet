@@ -12,7 +12,7 @@ pub const hall_left = 200.0
 pub const hall_right = 800.0
 pub const hall_floor = 730.0
 pub const floors = [370.0, 550.0, hall_floor]
-pub const shaft_radius = 26.0
+const shaft_radius = 26.0
 pub const globe_radius = 24.0
 pub const alcove_count = 6
 

@@ -1,6 +1,6 @@
 // The world above ground: the sun, the hills, and the lens that bends the sun into the shaft.
 import ../rules/geometry { Vector, point }
-import ../rules/masonry { ground, middle, shaft_radius, width }
+import ../rules/masonry { ground, middle, width }
 import ../rules/sun { Time }
 import ./paths
 
