@@ -1,126 +1,176 @@
 # Daylight for the Vault
 
-A game in HTML and SVG. You tend the mirrors in a buried library with one shaft to the sky, and have a week of three-minute days to get 36 books finished, as soon as you can. The sun moves, clouds pass, the glass slips, and readers walk through your beams. Each dusk brings a tally, and a long exposure of where the light fell, which you can save.
+This is a game for the browser, drawn in HTML and SVG. You tend the mirrors in a buried library that has one shaft to the sky, and share its sunbeam among the readers. You have five three-minute days to get 36 books finished, and sooner is better. Meanwhile the sun moves, clouds pass, the glass slips, and readers walk through your beams.
 
-    stet run --watch    # serves it at http://127.0.0.1:8080
+## Light your first reader
+
+You need Stet, and Node 22.15 or later. Run this in the project's folder:
+
+    stet run --watch
+
+1. Open http://127.0.0.1:8080. It's Monday's dawn, and Wim is waiting in the dark at the upper left.
+2. Press 1 to pick the mirror, and Shift+A to swing its beam onto his globe. His card now says "Reading by 60 candles".
+3. Press P to begin the day. About 23 seconds later, the page says "Wim finished A History of Moths."
+
+With a mouse or a finger, follow the tips on the screen instead.
+
+## What's proved, and what's only tested
+
+However the glass is arranged, it's proved that splitting a beam never makes light, that a ray ends at the first thing that it meets, and that the rays alone decide who has enough light to read. It's also proved that no page is lost in the dark or overnight, that a day's tally counts each book once, and that no button throws away a day in progress or a saved week until you've said yes.
+
+The proofs cover the rules, and not the screen. It's only tested that the buttons, keys and clock call the right rules, and that the page shows their answers in its picture, words and sums. The geometry, the layout and the browser's storage are only tested too. No test listens to the chime, or judges the color of a glow or the shape of a cloud.
+
+The proofs don't rule out a crash or a hang. What they say of the pointer, keys, frames, pauses and questions rests on Stet's model of a page, which is experimental.
+
     stet prove
-    stet test --scripts # needs Chromium
+    stet test --scripts
 
-It's written in Stet, and needs Node 22.15 or later. Stet's pages are experimental, and this one has been tried only in Chromium.
+Those two commands run the checks, and the second needs Chromium. **Below, a rule is proved only if it's in a list that says so.** The rest are only tested.
 
-## Playing
+## The rules
 
-- **Aim** by dragging a reflected beam, or its brass ring, onto a reader's globe. The number on the globe is how many candles they need.
-- **Split** a beam by dragging a pane into it from the rack. Spare light doesn't make anyone read faster.
+### Controls
+
+- **Aim** by dragging a reflected beam, or its brass ring, onto a reader's globe.
+- **Split** a beam by dragging a pane into it from the rack.
 - **Move** a mirror or a pane by dragging it. Drag it below the floor to put it away.
 - **By keyboard,** 1 to 9 pick a glass, the arrows move it, A and D turn it, P pauses, and ? lists the rest.
 
-The sun waits at dawn until you press Begin or P, or on Monday, until the first two readers are lit. A pause freezes the glass too, and hiding the tab pauses. Stone, globes and people stop light, but the iron galleries and the furniture don't. Readers never give up, though each keeps the next out of their alcove.
+The sun waits at dawn until you press Begin or P, or on Monday, until the first two readers are lit. It stands still in a pause and while the help is open. Hiding the tab pauses the day.
 
-A globe shows its light even when nobody is seated, so you can aim ahead. With at least one whole candle on it, it glows pale blue and its alcove stays dark. Its card and caption say "Empty, lit by 60 candles", or "Will need 10, has 80 candles" while a reader is on the way. Candles are rounded down.
-
-The picture is never taller than the window. A finger on it moves glass and never scrolls, so there's always room beside or below it to swipe the page. The ledger stands beside it, unless the window is upright or under 560 pixels wide.
-
-Where the picture is under 600 pixels wide, as on a phone, its text is set larger and the rack has no labels. A caption shrinks to the candles that a reader has and needs, as in "12/20", or to "60 candles" under an empty alcove. The cards keep the full words.
-
-A vault's number seeds its alcoves, readers, clouds and slipping, so `/?vault=7` is the same for everyone. Anything but a number from 1 to 4294967295 opens vault 1, and the buttons stop at those two ends.
-
-The page asks before you start a day or a week over, or leave or reload in the middle of a day. While a question is open, the sun stands still, and no key runs the day or moves a glass. Any answer but yes leaves everything as it was, with a day that had begun paused. That goes for the browser's questions at Back, Forward and a reload too.
-
-## The week
-
-**The list.** Each alcove has six readers in a fixed order, who need 10 to 40 candles and have 120 to 228 pages. No name or title comes twice. Each day, Monday to Friday, an alcove gets its first three unfinished readers, or as many as remain. Its card counts those who are left this week, and names the next who has yet to set out today.
-
-**Mornings.** On Monday, two readers are seated at dawn, and another is due every eight seconds. From Tuesday, each alcove's first reader is seated at dawn, and the others set out as soon as the one ahead finishes. They return with the same book and need, and all that they'd read, even part of a page. The glass starts as on Monday, and the forecast replaces the tips.
-
-**Clouds.** Tuesday has one cloudy hour, Wednesday two, Thursday three and Friday four. They're different whole hours between 8 am and 4 pm, and are marked on the day's bar. In one, the sun gives half its usual candles, rounded down.
-
-**Closing time.** If anyone who's seated at 6 pm has 30 pages or fewer to go, dusk waits until they've all finished, and three seconds at the most. It waits for one who's in the dark too, since they still need their light to read, and the glass still slips and can be moved. The clock and the sun stay at 6:00 pm, and the ledger's advice names the reader, or counts them. Everyone else stops where they are: nobody sets out, walks or sits down, and the other seated readers' captions say "Stopped for the day". What's read at closing time counts for that day, and a book is finished at 6:00 pm, after the day's others. Pauses, the help and the questions work as usual.
-
-**Dusk** comes at 6 pm or after closing time, or at once when all the day's readers have finished, which ranks "A second sun". Its tally, pages read, picture and percentages cover that day alone. The picture's light and the percentages stop at 6 pm, though its piles and caption count every book. Begun books are listed with their whole progress, even if nobody opened them that day.
-
-**The week ends** with the 36th book, or at Friday's dusk, and its result then comes first and largest, above the day's tally. Each vault keeps its best day's tally, and its best week that has ended: more books win, and between two full weeks the earlier finish does, with all of closing time counted as 6:00 pm. A saved best counts as none if it's a day outside 0 to 18 books, a short week outside 0 to 35, or a finish outside the day. The next real result replaces it, and other bests stay. "Start the week over" is offered at midweek dusks, and from Tuesday at dawn and in a pause. It keeps both bests. Its question names the saved week as a reload would show it, as in "Thursday · 35 of 36 this week", even if this tab is behind. If that week changes while the question is open, a yes throws nothing away, and the question comes again with the new figures.
-
-**Saving.** The browser saves each vault's week at every dusk. Reloading, coming back or starting the day over gives the morning of the first day that hasn't reached dusk, or a new Monday if the week has ended or can't be read.
-
-**Two tabs, and Back.** A page at dawn always shows the saved week's morning, even if Back or Forward brought it up, or another tab changed the week. The glass stays as it was set out unless that vault's week has changed. A day is kept only if the saved week still leads to the morning that it began from, so of two tabs that play the same day, the first to reach dusk counts. The other isn't interrupted, but says at once, across the sky, that its day won't be kept. It says so at dusk too, and that day counts toward neither best. The button at dusk always goes on from the saved week, so if another tab has begun a new one, "Play again" becomes "On to Tuesday".
-
-## Limits
-
-- A day isn't saved until its dusk, and doesn't outlast a reload before then.
-- A browser can't lock its storage, so two dusks within a few milliseconds can lose one day, even in different vaults. Both tabs may say that their day was kept. Only one is, and it's kept whole.
-- A day of under half a second may have no ray in its picture.
-- If the browser's storage is full or refused, the page says so, and the week lasts only until its tab is closed or reloaded.
-- A damaged best that's within the ranges above is believed, even if it's a full week by Monday.
-- Nothing is asked before you leave the dawn's glass, or an unsaved picture at dusk. "On to Tuesday" and "Play again" act at once.
-- Closing time's three seconds are the game's own. A browser that draws under four frames a second slows them, as it does the rest of the day.
-- A finger on the picture never scrolls or zooms, so there's nowhere to swipe if you pinch in from outside it until it fills the screen.
-- Crowded glass may lose light, by the limits under "Only spent light vanishes".
-- The vault's text is under 10 screen pixels in a picture that's under 360 wide. Between 600 and about 830, its smallest words are too.
-- The ledger doesn't list finished titles by day. Each is announced for three seconds, two at a time with the rest waiting their turn. A title also shows when a mouse rests on the shelf, and is listed at dusk.
-
-## The rules, and what's proved
-
-The proofs hold however the glass is arranged. They share three gaps:
-
-- They cover the rules, and not the screen. It's only tested that the buttons, keys and clock call the right rules, and that the page shows their answers, in its picture, words and sums.
-- What they say of the pointer, keys, frames, pauses and questions rests on Stet's model of a page, which is experimental.
-- They don't rule out a crash or a hang.
+A vault's number decides its alcoves, readers, clouds and slipping, so `/?vault=7` is the same for everyone. Anything but a number from 1 to 4294967295 opens vault 1, and the buttons stop at those two ends.
 
 ### Light
 
-**A split beam never carries more light than it had.** It's proved that every ray comes from the sun, or from a ray that struck glass. A mirror reflects all of the light, and a pane reflects half and lets half through. The six globes together never get more than the sun gives.
+These are proved:
 
-**Clouds keep to their hours.** It's proved that Monday has no cloudy hour, that each later day has one more, and that they're different whole hours between 8 am and 4 pm. For the whole of such an hour the sun gives half, rounded down.
+- Every ray comes from the sun, or from a ray that struck glass. A mirror reflects all of the light, and a pane reflects half and lets half through. The six globes together never get more than the sun gives.
+- A ray ends at the first wall, globe, reader or glass that it meets. Nothing else stops it, so it goes through the iron galleries and the furniture.
+- A ray is dropped at a glass if it's under a fifth of a candle, or has already met glass 16 times. All other light lands on something or leaves the picture.
+- Monday has no cloudy hour, and each later day has one more. They're different whole hours between 8 am and 4 pm. For all of such an hour, the sun gives half its usual candles, rounded down.
+- While the day runs, closing time included, every hung glass slips at its own rate, and those in the rack don't. Glass can't be moved in a pause, at dusk or while a question is open.
 
-**Only spent light vanishes.** A ray is dropped at a glass if it's under a fifth of a candle, or has already met glass 16 times. It's proved that all other light lands on something or leaves the picture. Nothing limits how much is dropped, and a heap of all nine glasses can swallow the whole beam.
+The rate of slip is between 0.03 and 0.07 degrees a second, which is checked whenever a glass is made. The geometry that's only tested is the sun's course, the outlines of things, where a ray meets one, the angle of a bounce, and glass that overlaps or lies flush with something.
 
-**Any wall or body stops a ray.** It's proved that a ray ends at the first wall, globe, reader or glass that it meets. The geometry is only tested: the outlines of those things, where a ray meets one, the angle of a bounce, and glass that overlaps or lies flush with something.
+### Readers
 
-**Every mirror slips.** It's proved that while the day runs, closing time included, every hung mirror and pane turns at its own rate, and those in the rack don't. That the rate is between 0.03 and 0.07 degrees a second is checked whenever a glass is made.
+Each alcove has six readers in a week, in a fixed order. They need 10 to 40 candles and have 120 to 228 pages, and no name comes twice. On Monday, two are seated at dawn, and another is due every eight seconds. From Tuesday, each alcove's first reader is seated at dawn, and the others are all due.
 
-### Reading
+These are proved:
 
-**The traced rays alone decide who can read.** It's proved that until 6 pm, a reader reads just when they're seated and the rays on their own globe add up to what they need. A globe's candles are that same sum, rounded down, whether or not anyone is there. With nobody seated, it glows just when it has a whole candle.
+- Until 6 pm, a reader reads just when they're seated and the rays on their own globe add up to what they need. Spare light doesn't make anyone read faster.
+- A globe's candles are that same sum, rounded down, whether or not anyone is there. With nobody seated, it glows just when it has a whole candle.
+- An alcove has one reader at a time, and nobody leaves with a book unfinished. The next sets out once they're due and those ahead have finished, and sits down nine seconds later.
+- Nobody's page count falls during a day, and no drag, key or pause changes it.
+- No two readers in a week have the same book. A day's tally has each reader who reached their last page exactly once, closing time included.
 
-**Readers take turns.** It's proved that an alcove has one reader at a time, and that nobody leaves with a book unfinished. The next sets out once they're due and those ahead have finished, and sits down nine seconds later, unless 6 pm comes first.
+### Closing time and dusk
 
-**Pages are never lost in the dark.** It's proved that nobody's page count falls during a day, and that no drag or key changes it. Pausing leaves the day as it was, and glass can't be moved in a pause or at dusk. That the clock stops in a pause, and while the help is open, is only tested. Starting the day over, reloading or going to another vault does drop what has been read since dawn.
+Dusk waits for readers who are nearly done, and that wait is called closing time. These are proved:
 
-**Each finished book counts once.** It's proved that a day's tally has each reader who reached their last page exactly once, closing time included, and that no two readers in a week have the same book. Nobody who has finished comes back, and their book stays on the day that it was counted. Adding up the week's books is only tested.
+- From 6 pm the clock stands still, and only those who are seated with 30 pages or fewer to go can read. They still need their light. Everyone else stops where they are, so nobody sets out, walks or sits down.
+- A day ends just when all of its readers have finished, or at 6 pm once nobody is on those last pages or three seconds are up. So dusk waits even for a reader in the dark.
+- Whoever may read on, and is kept lit from 6 pm, finishes before dusk.
 
-**Closing time is for the last 30 pages, and lasts three seconds at the most.** It's proved that from 6 pm the clock stands still, and only those who are seated with 30 pages or fewer to go can read. Nobody sets out or sits down. Whoever may read on, and is kept lit from 6 pm, finishes before dusk. The three seconds are the game's own, so a very slow browser stretches them.
+At closing time the glass can still be moved, and pauses, the help and the questions work as usual. The ledger's advice names the reader who is waited for, or counts them, and the other seated readers' captions say "Stopped for the day". What's read then counts for that day. A book that's finished then is timed at 6:00 pm, and listed after the day's others.
 
-### Days and weeks
+Dusk brings a tally, and a picture of where the light fell, which you can save. The tally, pages read, picture and percentages cover that day alone. The picture's light and the percentages stop at 6 pm, though its piles and caption count every book. Begun books are listed with their whole progress, even if nobody opened them that day. A day on which everyone finishes ranks "A second sun".
 
-**A day and a week end when they should.** It's proved that a day ends just when all of its readers have finished, or at 6 pm once there's nobody to wait for or the three seconds are up. A week ends just when its count reaches 36 books or five days, and a full week is timed by its last book.
+### The week
 
-**Nobody loses or gains a page overnight.** It's proved that dusk marks the place of each of the day's readers, and moves nobody else's. The next morning brings each alcove's first three unfinished readers, with the same book and need, and just what they'd read. This depends on the week being saved and found again, which is the next rule.
+These are proved:
 
-**A day is kept only if it began from the saved morning.** It's proved that dusk saves a day just when it began from the week that's found for its vault, and otherwise saves nothing. Other vaults' weeks are left alone, and a week loses nothing by being put in its saved form. Finding the right week to go on from is only tested. So are writing to the browser, reading it back, what two real tabs do, that a dawn follows the saved week, and that a day which can't be kept says so.
+- Dusk marks the place of each of the day's readers, and moves nobody else's. A finished book stays on the day that it was counted, and its reader doesn't come back.
+- Each morning brings an alcove's first three unfinished readers, or as many as remain. They have the same book and need, and just what they'd read, even part of a page.
+- A week ends just when its count reaches 36 books, or at Friday's dusk. A full week is timed by its last book.
 
-**No button throws away a day or a week until you've said yes.** It's proved that in the middle of a day, a button starts it over or opens another vault only after a yes, and that "Start the week over" always needs one. The day can't be resumed while that question is open. A yes throws away a week only if the one that's found saved is still the one that was asked about, and leaves other vaults' alone. It's only tested that the question's words name that week, that a yes acts, that a no loses nothing, that the clock and the keys stop for the question, and that the browser asks at Back, Forward or a reload, and staying pauses.
+That depends on the week being saved and found again, which is the next section. Adding up the week's books is only tested.
 
-**A best is in range.** It's proved that a best day has 0 to 18 books, and a best week that fell short has 0 to 35, whatever the browser holds. A finish outside the day is refused as it's read. It's only tested that real bests are believed, and damaged ones replaced.
+Every morning the glass starts as on Monday, and from Tuesday the forecast replaces the tips. When the week ends, its result comes first and largest, above the day's tally.
 
-### The rest
+### Saving, and two tabs
 
-These are only tested:
+The browser saves each vault's week at dusk, and at no other time. Reloading, coming back or starting the day over drops what has been read since dawn. It gives the morning of the first day that hasn't reached dusk, or a new Monday if the week has ended or can't be read.
 
-- The sun's course, aiming, where the pointer and the keys put the glass, and the tips.
-- What a vault's number gives, that no name comes twice, and who is seated at dawn.
-- The best days and weeks, and which of two weeks is the better.
-- That each book is announced once, for three seconds and clear of Pause, and the order in which books are listed.
-- The picture and percentages at dusk, and that their light stops at 6 pm.
-- That the picture fits the window, and that a small phone can be played by finger.
-- The place and size of a week's result, and the fit of the text at 390 by 800, 844 by 390 and 1366 by 800.
+These are proved:
 
-No test listens to the chime, or judges the color of a glow or the shape of a cloud.
+- Dusk keeps a day just when it began from the week that's found saved for its vault, and otherwise leaves the saved weeks as they were.
+- Keeping a day leaves other vaults' weeks alone, and a week loses nothing by being put in its saved form.
+
+Finding the right week is only tested, as are writing it and reading it back.
+
+So of two tabs that play the same day, the first to reach dusk counts. The other isn't interrupted, but says at once, across the sky, that its day won't be kept, and says so again at dusk.
+
+A page at dawn always shows the saved week's morning, even if Back or Forward brought it up, or another tab changed the week. The glass stays as it was set out unless that vault's week has changed. The button at dusk goes on from the saved week too, so if another tab has begun a new one, "Play again" becomes "On to Tuesday".
+
+### Bests
+
+Each vault keeps its best day's tally, and its best week that has ended. More books win, and between two full weeks the earlier finish does. A day that wasn't kept counts toward neither.
+
+A saved best that's out of range counts as none, until the next real result replaces it, and other bests stay. A week's finish has to be within the day. These are proved, whatever the browser holds:
+
+- A best day has 0 to 18 books.
+- A best week that fell short has 0 to 35.
+
+### Questions
+
+These are proved:
+
+- In the middle of a day, a button starts it over or opens another vault only after a yes. "Start the week over" always needs one.
+- The day can't be resumed while one of those questions is open.
+- A yes throws away a week only if the one that's found saved is still the one that was asked about, and it leaves other vaults' weeks alone.
+
+The browser also asks before Back, Forward, a reload or any other way of leaving in the middle of a day. The sun stands still for every question. Any answer but yes leaves everything as it was, with a day that had begun paused.
+
+"Start the week over" is offered at midweek dusks, and from Tuesday at dawn and in a pause. It keeps both bests. Its question names the saved week as a reload would show it, as in "Thursday · 35 of 36 this week", even if this tab is behind. If that week changes before the yes, the question comes again with the new figures.
+
+### What the page shows
+
+The number on a globe is how many candles its reader needs. A globe that glows with nobody seated is pale blue, and its alcove stays dark, so you can aim ahead. Its card and caption say "Empty, lit by 60 candles", or "Will need 10, has 80 candles" while a reader is on the way.
+
+An alcove's card counts the readers who are left this week, and names the next who has yet to set out today. Cloudy hours are marked on the day's bar. Each finished book is announced once, for three seconds and clear of Pause, two at a time with the rest waiting their turn.
+
+The picture is never taller than the window. A finger on it moves glass and never scrolls or zooms, so there's always room beside or below it to swipe the page. The ledger stands beside it, unless the window is upright or under 560 pixels wide.
+
+Where the picture is under 600 pixels wide, its text is set larger and the rack has no labels. A caption shrinks to the candles that a reader has and needs, as in "12/20", or to "60 candles" under an empty alcove. The cards keep the full words. The fit of the text is tested at 390 by 800, 844 by 390 and 1366 by 800.
+
+## Limits
+
+- Stet's pages are experimental, and this one has been tried only in Chromium.
+- A browser can't lock its storage, so two dusks within a few milliseconds can lose one day, even in different vaults. Both tabs may say that their day was kept. Only one is, and it's kept whole.
+- If the browser's storage is full or refused, the page says so, and the week lasts only until its tab is closed or reloaded.
+- A damaged best that's within range is believed, even if it's a full week by Monday.
+- Nothing is asked before you leave the dawn's glass, or an unsaved picture at dusk. "On to Tuesday" and "Play again" act at once.
+- A browser that draws under four frames a second slows the day, including the three seconds of closing time.
+- A day of under half a second may have no ray in its picture.
+- Nothing limits how much light is dropped in crowded glass. A heap of all nine glasses can swallow the whole beam.
+- There's nowhere to swipe if you pinch in from outside the picture until it fills the screen.
+- The vault's text is under 10 screen pixels in a picture that's under 360 wide. Between 600 and about 830, its smallest words are too.
+- The ledger doesn't list finished titles during the day. A title shows when a mouse rests on the shelf, and is listed at dusk.
 
 ## The code
 
-In site/src, rules/ has the plain types and functions, with the claims. Start at daylight.stet, and then optics.stet, weeks.stet and diary.stet. game.stet holds the day and its clock, news.stet the announcements, saved_weeks.stet and records.stet what the browser keeps, and hand.stet and keys.stet take the input. scene/ draws the day, and dusk/ its end. The scripts in test/ drive a real Chromium, for what the page tests' browser can't do.
+The game is in site/src. Its rules/ folder has plain types and functions, with most of the claims. Start there with daylight.stet, which is one day, and then read optics.stet for the rays, weeks.stet for the week, and diary.stet and bests.stet for what's kept. The rest is the page:
 
-A method that's added to `Day` has to prove that it loses no page, and that after 6 pm it changes nothing for anyone who isn't on their last pages. A new button has to ask first if it goes through `game.start_over`, `router.push` or `diary.forget`, but the claims don't cover one that goes around them. Every dusk checks that the day has its week's books, with no page lost.
+| Files | Their job |
+|-|-|
+| app.stet | It lays out the page, and has the claims that cover every button. |
+| game.stet | It holds the day that's being played. |
+| clock.stet | It runs that day, frame by frame. |
+| mornings.stet | It decides when a new morning replaces that day. |
+| questions.stet | It asks before anything is thrown away. |
+| vaults.stet | It reads the vault's number from the address, and guards the ways of leaving. |
+| hand.stet, keys.stet | They take the pointer and the keys. |
+| saved_weeks.stet, records.stet | They keep the weeks and the bests in the browser. |
+| scene/, ledger.stet, notice.stet, news.stet | They show the day. |
+| dusk/ | It saves the day's end, and shows it. |
+
+A view's styles are in the .css file beside it, and site/style.css has what they all share. The tests are in the .tests files, and share their steps through helpers.tests and rules/keeper.tests. The scripts in test/ drive a real Chromium, for what the page tests' browser can't do.
+
+Keep these in mind when you change it:
+
+- A saved week relies on its vault being drawn the same way every time, so leave the draws in rules/draws.stet as they are. A test pins them.
+- A method that's added to `Day` has to prove that it loses no page, and that after 6 pm it changes nothing for anyone who isn't on their last pages. Every dusk checks that the day has its week's books, with no page lost.
+- A new button has to ask first if it goes through `game.load_morning`, `router.push` or `diary.forget`. The claims don't cover one that goes around them.
 
 The page uses Stet's look, icons, dialog, toasts, shortcuts and data_table. It leaves out tooltips, since everything that has to be read in play is written beside its globe, where it works by touch too. The week's five figures at dusk are a plain list, and not a data_table.

@@ -1,8 +1,8 @@
 // The game's first steps, as a newcomer takes them.
 import test_tabs { BrowserTab, css, wait }
 import ./helpers {
-  after_short_monday, drag, first_mirror, first_pane, lines_of, open_saved, open_vault, pane_beam,
-  pane_hook, quills_globe, rack,
+  after_short_monday, card, drag, first_mirror, first_pane, lines_of, open_saved, open_vault,
+  pane_beam, pane_hook, quills_globe, rack,
 }
 
 with test_tabs
@@ -18,6 +18,16 @@ test "at dawn, ten rays come down the shaft, and a mirror throws them on the lef
     expect top.y == 96.0 and 474.0 < top.x < 526.0
     expect bounce == start and end.x < 215.0
   }
+}
+
+test "the README's three steps light Wim, and he finishes his book" {
+  set_time_limit(2m)
+  tab = open_vault()
+  for key in ["1", "shift+a"] { tab.press(key) }
+  expect card(tab, 0) == ["Wim", "A History of Moths", "0 of 224 pages", "Reading by 60 candles"]
+  tab.press("p")
+  wait(23s)
+  expect tab.has_text(css(".toast"), "Wim finished A History of Moths.")
 }
 
 test "two readers are seated at dawn, and a third walks in" {
